@@ -1,0 +1,17 @@
+# Notes
+
+## Open questions about the spec
+- **Can a removed player come back?** Here a removal is a permanent ban. It covers all of that player's scores in every region, even those recorded later. A player who is let back in needs a new id.
+- **Who wins a tie?** The spec only asks for consistency. Here the earlier score wins, by the time that its region stamped on it, then the lower-numbered region, and then the score that region recorded first.
+- **Can a region be lost for good?** Here a restart loses a region's memory and never its disk. A held-back score has only one copy, so it would be lost with that disk.
+
+## Rules that must always hold
+1. Once exchanges settle, every region shows exactly the top list that all the valid scores give.
+2. No player is on a list twice, and every region breaks a tie the same way.
+3. A valid score is never thrown away, however low it is, and no restart loses one.
+4. Once a region has heard that a score is disqualified or a player is removed, it never shows that score or player again.
+5. A region sends a score only while that score is on its own top list.
+
+## Other rules
+- Any region may disqualify any score or remove any player, even one that it has never seen.
+- A region sends only its own scores and removals, and relays nothing. So exchanges settle only while every region is running and can reach every other.
