@@ -1,0 +1,46 @@
+import ./reference
+import ./samples { ann, bob, recorded, score_of }
+
+fn board_of(facts: [Fact]) -> Board {
+  var board = Board.new()
+  for fact in facts { board.learn(fact) }
+  board
+}
+
+test "a player's scores come up one by one as those above are disqualified" {
+  var board = board_of(recorded([20, 30, 10].map(points => score_of(ann, points))))
+  for points in [30, 20, 10] {
+    expect board.top(5) == [score_of(ann, points)]
+    board.learn(:removal(:disqualify(score_of(ann, points))))
+  }
+
+  expect board.top(5).is_empty()
+}
+
+test "a removed score doesn't come back, whether it's late or repeated" {
+  cheat = score_of(ann, 99)
+  fair = score_of(bob, 1)
+  removal = Fact.removal(each(Removal.disqualify(cheat), Removal.remove_player(ann)))
+  expect board_of([:score(fair), removal, :score(cheat)]).top(5) == [fair]
+  expect board_of([:score(fair), :score(cheat), removal, :score(cheat)]).top(5) == [fair]
+}
+
+// There are few values, so that ties, repeats and removals that hit are all common.
+type Few = Int where 0 <= it <= 2
+type Step = score(Few, Few) | disqualify(Few, Few) | remove_player(Few)
+
+test "a board agrees with the reference after every fact" (steps: List<Step>, size: Few) {
+  var board = Board.new(), facts = List<Fact>()
+  for step in steps {
+    fact: Fact = match step {
+      :score(player, points) => :score(score_of(Player(player), points, time: player))
+      :disqualify(player, points) =>
+        :removal(:disqualify(score_of(Player(player), points, time: player)))
+      :remove_player(player) => :removal(:remove_player(Player(player)))
+    }
+
+    board.learn(fact)
+    facts.push(fact)
+    expect board.top(size + 1) == reference.top_list(facts, size + 1)
+  }
+}
