@@ -1,0 +1,75 @@
+import ./samples { ann, bob, cy }
+
+// Two regions whose lists have one place.
+fn new_pair() -> (Region, Region) { (Region(0, 2, top_size: 1), Region(1, 2, top_size: 1)) }
+
+// Delivers an offer and its receipt, and returns the scores that were sent.
+fn send(edit from: Region, edit to: Region) -> List<Score> {
+  offer = from.offer_for(to.id) else return []
+  from.confirm(to.id, to.accept(offer))
+  offer.scores
+}
+
+test "only a score that's on the list is sent, and only once" {
+  var (east, west) = new_pair()
+  _ = east.record(ann, 10, time: 0)
+  best = east.record(bob, 20, time: 1)
+  expect send(edit east, edit west) == [best]
+  expect east.offer_for(west.id) is none
+
+  _ = west.record(cy, 15, time: 2)
+  expect west.offer_for(east.id) is none
+  expect west.top() == [best]
+}
+
+test "a removal in another region releases a held-back score" {
+  var (east, west) = new_pair()
+  hidden = east.record(ann, 10, time: 0)
+  cheat = west.record(bob, 99, time: 1)
+  expect send(edit west, edit east) == [cheat]
+  expect send(edit east, edit west).is_empty()
+
+  west.remove(each(Removal.disqualify(cheat), Removal.remove_player(bob)))
+  expect send(edit west, edit east).is_empty()
+  expect send(edit east, edit west) == [hidden]
+  expect east.top() == [hidden] and west.top() == [hidden]
+}
+
+test "a lost offer is repeated, but not a score that has been beaten since" {
+  var (east, west) = new_pair()
+  first = east.record(ann, 10, time: 0)
+  expect east.offer_for(west.id)?.scores == [first]
+  expect east.offer_for(west.id)?.scores == [first]
+
+  second = east.record(bob, 20, time: 1)
+  expect send(edit east, edit west) == [second]
+}
+
+test "a late receipt confirms nothing newer, and undoes nothing" {
+  var (east, west) = new_pair()
+  east.remove(:remove_player(ann))
+  late = west.accept(east.offer_for(west.id) else panic("there's a removal to offer"))
+  east.remove(:remove_player(bob))
+  east.confirm(west.id, late)
+  expect east.offer_for(west.id)?.removals == [Removal.remove_player(bob)]
+
+  _ = send(edit east, edit west)
+  east.confirm(west.id, late)
+  expect east.offer_for(west.id) is none
+}
+
+test "a restart keeps held-back scores, removals and serials" {
+  var (east, west) = new_pair()
+  hidden = east.record(ann, 10, time: 0)
+  best = east.record(bob, 20, time: 1)
+  cheat = east.record(cy, 99, time: 2)
+  west.remove(:disqualify(cheat))
+  _ = send(edit west, edit east)
+
+  east.restart()
+  expect east.top() == [best]
+  east.remove(:remove_player(bob))
+  east.restart()
+  expect east.top() == [hidden]
+  expect east.record(ann, 1, time: 3).serial == 3
+}
