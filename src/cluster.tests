@@ -1,0 +1,90 @@
+import ./reference
+import ./samples { ann, bob, cy }
+
+// Runs exchanges on a perfect network, and empties it. One pass spreads the removals and the next
+// spreads the scores that they release, so two are always enough.
+fn Cluster.settle(edit self) {
+  for _ in 0..2 {
+    for from in 0..@regions.size {
+      for to in 0..@regions.size {
+        if from != to { _ = @send_offer(from, to) }
+      }
+    }
+
+    while not @in_flight.is_empty() {
+      _ = @deliver(0)
+      @drop(0)
+    }
+  }
+
+  expect @is_settled()
+}
+
+fn Cluster.all_show(self, expected: [Score]) -> Bool {
+  @regions.all(region => region.top() == expected)
+}
+
+test "a place that opens goes to the best held-back score of any region" {
+  var cluster = Cluster(3, top_size: 1)
+  cheat = cluster.record(0, ann, 99, time: 0)
+  cluster.settle()
+  _ = cluster.record(1, bob, 10, time: 1)
+  runner_up = cluster.record(2, cy, 20, time: 2)
+  expect cluster.is_settled() and cluster.all_show([cheat])
+
+  cluster.remove(each(0..3), :disqualify(cheat))
+  expect not cluster.is_settled()
+  cluster.settle()
+  expect cluster.all_show([runner_up])
+}
+
+test "an old message doesn't bring a disqualified score back after a restart" {
+  var cluster = Cluster(2, top_size: 1)
+  cheat = cluster.record(0, ann, 99, time: 0)
+  _ = cluster.send_offer(0, 1)
+  cluster.remove(1, :disqualify(cheat))
+  cluster.restart(1)
+  _ = cluster.deliver(0)
+  expect cluster.regions[1].top().is_empty()
+}
+
+type Few = Int where 0 <= it <= 2
+
+type Step =
+  | record(region: Few, player: Few, points: Few)
+  | disqualify(region: Few, pick: u8)
+  | remove_player(region: Few, player: Few)
+  | restart(region: Few)
+  | offer(from: Few, to: Few)
+  | deliver(pick: u8)
+  | drop(pick: u8)
+  | settle
+
+fn Cluster.take_step(edit self, step: Step) {
+  match step {
+    :record(region, player, points) => _ = @record(region, Player(player), points, time: 0)
+    :disqualify(region, pick) => if @history.get(pick % max(@history.size, 1))
+        is some(:score(hit)) {
+      @remove(region, :disqualify(hit))
+    }
+    :remove_player(region, player) => @remove(region, :remove_player(Player(player)))
+    :restart(region) => @restart(region)
+    :offer(from, to) => if from != to { _ = @send_offer(from, to) }
+    :deliver(pick) => if not @in_flight.is_empty() { _ = @deliver(pick % @in_flight.size) }
+    :drop(pick) => if not @in_flight.is_empty() { @drop(pick % @in_flight.size) }
+    :settle => @settle()
+  }
+}
+
+test "whenever exchanges have settled, every list is the reference's" (
+  steps: List<Step>,
+  size: Few,
+) {
+  var cluster = Cluster(3, top_size: size + 1)
+  for step in steps + [:settle] {
+    cluster.take_step(step)
+    if cluster.is_settled() {
+      expect cluster.all_show(reference.top_list(cluster.history, size + 1))
+    }
+  }
+}
