@@ -1,0 +1,107 @@
+// Runs a cluster in rounds, on a network that loses, delays and repeats messages, and whose regions
+// and links can go down. The same seed gives the same run.
+import random
+import ./cluster { Cluster, Message }
+import ./scores { Player, Removal, Score }
+
+// Every round has a message for each pair of regions, so their number needs a bound.
+pub type RegionCount = Int where 1 <= it <= 1000
+pub type TopSize = Size where it >= 1
+
+// A fault is never certain, so that exchanges always settle in the end.
+pub type Percent = Int where 0 <= it <= 99
+
+// The chance that each of these happens to a message in a round.
+pub data Faults { loss: Percent = 0, delay: Percent = 0, repeat: Percent = 0 }
+
+pub type Simulation {
+  pub faults: Faults = Faults {},
+  pub readonly cluster: Cluster,
+  pub readonly rounds: Int = 0,
+  pub readonly restarts: Int = 0,
+  stopped: Set<Size> = Set(),
+  cut_links: Set<(Size, Size)> = Set(),
+  rng: random.Rng,
+}
+
+pub fn Simulation.new(region_count: RegionCount, top_size: TopSize, seed: Int) -> Simulation {
+  Simulation { cluster: Cluster(region_count, top_size), rng: random.new(seed) }
+}
+
+pub fn Simulation.is_running(self, region: Size) -> Bool { not @stopped.has(region) }
+
+pub fn Simulation.record(edit self, region: Size, player: Player, points: Int, time: Int) -> Score {
+  require @is_running(region)
+
+  @cluster.record(region, player, points, time)
+}
+
+pub fn Simulation.remove(edit self, region: Size, removal: Removal) {
+  require @is_running(region)
+
+  @cluster.remove(region, removal)
+}
+
+pub fn Simulation.stop(edit self, region: Size) { @stopped.add(region) }
+
+// Starts a region from its disk, whether it was stopped or running.
+pub fn Simulation.restart(edit self, region: Size) {
+  @stopped.swap_remove(region)
+  @cluster.restart(region)
+  @restarts += 1
+}
+
+pub fn Simulation.cut(edit self, a: Size, b: Size) { @cut_links.add(link(a, b)) }
+
+pub fn Simulation.mend(edit self, a: Size, b: Size) { @cut_links.swap_remove(link(a, b)) }
+
+fn link(a: Size, b: Size) -> (Size, Size) { (min(a, b), max(a, b)) }
+
+// Each running region makes its offers, and the network does what it will with every message.
+pub fn Simulation.run_round(edit self) {
+  @rounds += 1
+  for from in 0..@cluster.regions.size {
+    if @is_running(from) { @send_offers(from) }
+  }
+
+  // The messages before `at` stay in flight for the next round. Receipts join those after it.
+  var at = 0
+  while at < @cluster.in_flight.size {
+    if @happens(@faults.delay) or @transmit(at) { at += 1 } else { @cluster.drop(at) }
+  }
+}
+
+// Runs rounds until the regions that can reach each other have nothing left to offer.
+pub fn Simulation.settle(edit self) {
+  while @can_make_progress() { @run_round() }
+}
+
+fn Simulation.send_offers(edit self, from: Size) {
+  for to in 0..@cluster.regions.size {
+    if to != from { _ = @cluster.send_offer(from, to) }
+  }
+}
+
+// Delivers or loses a message, and returns true if it's going to arrive again.
+fn Simulation.transmit(edit self, index: Size) -> Bool {
+  Message { from, to, .. } = @cluster.in_flight[index]
+  if not @can_reach(from, to) or @happens(@faults.loss) { return false }
+
+  _ = @cluster.deliver(index)
+  @happens(@faults.repeat)
+}
+
+fn Simulation.happens(edit self, chance: Percent) -> Bool { @rng.below(100) < chance }
+
+// The sender needn't be running, since its messages can outlive it.
+fn Simulation.can_reach(self, from: Size, to: Size) -> Bool {
+  @is_running(to) and not @cut_links.has(link(from, to))
+}
+
+fn Simulation.can_make_progress(self) -> Bool {
+  any from, sender in @cluster.regions {
+    @is_running(from) and any to in 0..@cluster.regions.size {
+      to != from and @can_reach(from, to) and sender.offer_for(to) is not none
+    }
+  }
+}

@@ -1,0 +1,59 @@
+import ./samples { ann, bob, cy }
+
+fn Simulation.tops(self) -> List<List<Score>> { @cluster.regions.map(region => region.top()) }
+
+test "a held-back score gets through whatever the network does" (faults: Faults, seed: Int) {
+  var simulation = Simulation(3, top_size: 1, seed: seed)
+  simulation.faults = faults
+  cheat = simulation.record(0, ann, 99, time: 0)
+  hidden = simulation.record(0, bob, 10, time: 1)
+  simulation.run_round()
+  simulation.remove(2, :disqualify(cheat))
+  simulation.settle()
+  expect simulation.cluster.is_settled()
+  expect simulation.tops() == [[hidden], [hidden], [hidden]]
+}
+
+test "a stopped region sends and hears nothing, and catches up when it restarts" {
+  var simulation = Simulation(2, top_size: 2, seed: 1)
+  first = simulation.record(0, ann, 20, time: 0)
+  second = simulation.record(1, bob, 10, time: 1)
+  simulation.stop(0)
+  simulation.run_round()
+  simulation.settle()
+  expect not simulation.cluster.is_settled()
+  expect simulation.tops() == [[first], [second]]
+
+  simulation.restart(0)
+  simulation.settle()
+  expect simulation.tops() == [[first, second], [first, second]]
+}
+
+test "a cut link carries nothing either way until it's mended" {
+  var simulation = Simulation(3, top_size: 2, seed: 1)
+  first = simulation.record(0, ann, 20, time: 0)
+  second = simulation.record(1, cy, 10, time: 1)
+  simulation.cut(1, 0)
+  simulation.settle()
+  expect simulation.tops() == [[first], [second], [first, second]]
+
+  simulation.mend(0, 1)
+  simulation.settle()
+  expect simulation.tops().all(top => top == [first, second])
+}
+
+test "each fault does what it's named for" {
+  (faults, arrives, stays) = each(
+    (Faults {}, true, false),
+    (Faults { loss: 99 }, false, false),
+    (Faults { delay: 99 }, false, true),
+    (Faults { repeat: 99 }, true, true),
+  )
+
+  var simulation = Simulation(2, top_size: 1, seed: 1)
+  simulation.faults = faults
+  score = simulation.record(0, ann, 20, time: 0)
+  simulation.run_round()
+  expect simulation.tops()[1].has(score) == arrives
+  expect simulation.cluster.in_flight.any(message => message.from == 0) == stays
+}
