@@ -1,10 +1,13 @@
 // All the regions, and the messages between them. The caller plays the network, and may deliver any
 // message at any time, as often as it likes, or never.
+import bytes { Bytes }
 import ./region { Offer, Receipt, Region }
 import ./scores { Fact, Player, Removal, Score }
 
 pub type Body = offer(Offer) | receipt(Receipt)
 pub data Message { from: Size, to: Size, body: Body }
+
+Message is Bytes
 
 pub type Cluster {
   pub readonly top_size: Size,

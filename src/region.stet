@@ -5,6 +5,7 @@
 // beaten by the few that one region knows is also beaten globally, so nobody needs it yet. If a
 // removal lifts it onto the list, the next offer has it, so releasing a score takes no message of
 // its own.
+import bytes { Bytes }
 import ./board { Board }
 import ./scores { Fact, Player, Removal, Score }
 
@@ -13,6 +14,8 @@ pub data Offer {
   removals: List<Removal>,
   first_removal: Size,  // The peer has already confirmed this many of the sender's removals.
 }
+
+Offer is Bytes
 
 // Says what a region has saved of its peer's. That stays true for good, so a receipt may be late or
 // repeated, or outlive a restart.

@@ -3,6 +3,7 @@
 import random
 import ./cluster { Cluster, Message }
 import ./scores { Player, Removal, Score }
+import ./traffic { Traffic }
 
 // Every round has a message for each pair of regions, so their number needs a bound.
 pub type RegionCount = Int where 1 <= it <= 1000
@@ -17,6 +18,7 @@ pub data Faults { loss: Percent = 0, delay: Percent = 0, repeat: Percent = 0 }
 pub type Simulation {
   pub faults: Faults = Faults {},
   pub readonly cluster: Cluster,
+  pub readonly traffic: Traffic = Traffic.new(),
   pub readonly rounds: Int = 0,
   pub readonly restarts: Int = 0,
   stopped: Set<Size> = Set(),
@@ -78,16 +80,21 @@ pub fn Simulation.settle(edit self) {
 
 fn Simulation.send_offers(edit self, from: Size) {
   for to in 0..@cluster.regions.size {
-    if to != from { _ = @cluster.send_offer(from, to) }
+    if to != from and @cluster.send_offer(from, to) is some(message) { @traffic.note_sent(message) }
   }
+
+  @traffic.note_offers_done(from, recorded: @cluster.regions[from].disk.scores.size)
 }
 
 // Delivers or loses a message, and returns true if it's going to arrive again.
 fn Simulation.transmit(edit self, index: Size) -> Bool {
   Message { from, to, .. } = @cluster.in_flight[index]
-  if not @can_reach(from, to) or @happens(@faults.loss) { return false }
+  if not @can_reach(from, to) or @happens(@faults.loss) {
+    @traffic.note_lost()
+    return false
+  }
 
-  _ = @cluster.deliver(index)
+  if @cluster.deliver(index) is some(reply) { @traffic.note_sent(reply) }
   @happens(@faults.repeat)
 }
 

@@ -1,0 +1,41 @@
+import ./samples { ann, bob, cy, score_of }
+import ./simulation { Simulation }
+
+test "only a score that was passed over counts as released" {
+  var simulation = Simulation(3, top_size: 1, seed: 1)
+  cheat = simulation.record(0, ann, 99, time: 0)
+  hidden = simulation.record(0, bob, 20, time: 1)
+  _ = simulation.record(0, cy, 10, time: 2)
+  simulation.settle()
+  expect simulation.traffic.shared == Set.of([cheat]) and simulation.traffic.released == 0
+
+  simulation.remove(1, :disqualify(cheat))
+  simulation.settle()
+  traffic = simulation.traffic
+  expect traffic.shared == Set.of([cheat, hidden]) and traffic.released == 1
+  expect (traffic.sent.scores, traffic.sent.removals) == (4, 2)
+  expect (traffic.messages, traffic.lost) == (12, 0)
+}
+
+test "a lost message and its resend both count" {
+  var simulation = Simulation(2, top_size: 1, seed: 1)
+  _ = simulation.record(0, ann, 99, time: 0)
+  simulation.cut(0, 1)
+  simulation.run_round()
+  one_offer = simulation.traffic.sent.bytes
+  simulation.mend(0, 1)
+  simulation.settle()
+  traffic = simulation.traffic
+  expect (traffic.sent.scores, traffic.messages, traffic.lost, traffic.released) == (2, 3, 1, 0)
+  expect traffic.sent.bytes > 2 * one_offer > 0
+}
+
+test "full replication sends each fact to each other region" {
+  score = score_of(ann, 5)
+  history: List<Fact> = [:score(score), :removal(:remove_player(bob)), :score(score)]
+  batch = Offer { scores: [score, score], removals: [:remove_player(bob)], first_removal: 0 }
+  expect full_replication(history, 4)
+    == Volume { scores: 6, removals: 3, bytes: 3 * bytes.encode(batch).size }
+  expect full_replication(history, 1) == Volume {}
+  expect full_replication([], 4) == Volume {}
+}
