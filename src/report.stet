@@ -1,0 +1,87 @@
+// Describes a simulation for people to read.
+import unicode
+import ./reference
+import ./scores { Player, Score }
+import ./simulation { Simulation }
+import ./traffic
+
+// Every region's list, side by side with the one that all the valid scores give.
+pub fn leaderboards(
+  simulation: Simulation,
+  region_names: [Text],
+  player_name: fn(Player) -> Text,
+) -> Text {
+  cluster = simulation.cluster
+  expected = reference.top_list(cluster.history, cluster.top_size)
+  tops = cluster.regions.map(region => region.top())
+
+  var headings: List<Text> = ["#"]
+  for id, name in region_names {
+    headings.push(if simulation.is_running(id) { name } else { "{name} (stopped)" })
+  }
+
+  var rows: List<List<Text>> = [headings + ["all valid scores"]]
+  columns = tops + [expected]
+  for place in 0..longest(columns) {
+    var row: List<Text> = ["{place + 1}"]
+    for column in columns {
+      row.push(match column.get(place) {
+        some(score) => "{player_name(score.player)} {score.points.with_commas()}"
+        none => "-"
+      })
+    }
+
+    rows.push(row)
+  }
+
+  differing = tops.count(top => top != expected)
+  unicode.format_table(rows, [:right]) + verdict(simulation, differing)
+}
+
+fn longest(columns: [List<Score>]) -> Size {
+  var size: Size = 0
+  for column in columns { size = max(size, column.size) }
+  size
+}
+
+fn verdict(simulation: Simulation, differing: Int) -> Text {
+  rounds = simulation.rounds.with_noun("round", "rounds")
+  if not simulation.cluster.is_settled() {
+    return "Not settled after {rounds}. Lists that differ from all valid scores: {differing}.\n"
+  }
+
+  if differing > 0 { panic("exchanges have settled on a wrong list") }
+  "Settled after {rounds}. Every list equals the one from all valid scores.\n"
+}
+
+pub fn traffic_saved(simulation: Simulation) -> Text {
+  Simulation { cluster, traffic: used, .. } = simulation
+  full = traffic.full_replication(cluster.history, cluster.regions.size)
+  recorded = cluster.history.count(fact => fact is :score(_))
+  comparison = unicode.format_table(
+    [
+      ["traffic", "sent", "copying everything", "saved"],
+      compare("scores", used.sent.scores, full.scores),
+      compare("removals", used.sent.removals, full.removals),
+      compare("bytes", used.sent.bytes, full.bytes),
+    ],
+    [:left, :right, :right, :right],
+  )
+
+  comparison
+    + "Scores: {recorded.with_commas()} recorded, {used.shared.size.with_commas()} shared, "
+    + "{used.released.with_commas()} of those released after being held back.\n"
+    + "Messages: {used.messages.with_commas()} sent, {used.lost.with_commas()} lost. "
+    + "Restarts: {simulation.restarts.with_commas()}.\n"
+}
+
+fn compare(title: Str, sent: Int, full: Int) -> List<Text> {
+  [title, sent.with_commas(), full.with_commas(), saving(sent, full)]
+}
+
+// Rounds down, so that it only says 100% if nothing was sent.
+fn saving(sent: Int, full: Int) -> Text {
+  if full == 0 { return "-" }
+  tenths = (1000 * (full - sent)).floor_div(full)
+  "{(F64(tenths) / 10.0).to_fixed(1)}%"
+}
