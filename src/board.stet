@@ -1,6 +1,6 @@
 // The leaderboard that follows from the facts that one region has learned.
 import ./ranking { Ranking }
-import ./scores { Fact, Player, Removal, Score }
+import ./scores { Fact, Player, Removal, Score, TopSize }
 
 pub type Board {
   // Every valid score is kept, since each of those above it could be disqualified.
@@ -23,7 +23,7 @@ pub fn Board.learn(edit self, fact: Fact) {
 }
 
 // The best score of each of the best players, in order.
-pub fn Board.top(self, size: Size) -> List<Score> { @bests.top(size) }
+pub fn Board.top(self, size: TopSize) -> List<Score> { @bests.top(size) }
 
 fn Board.add(edit self, score: Score) {
   if @removals.has(:disqualify(score)) or @removals.has(:remove_player(score.player)) { return }

@@ -2,7 +2,7 @@
 // message at any time, as often as it likes, or never.
 import bytes { Bytes }
 import ./region { Offer, Receipt, Region }
-import ./scores { Fact, Player, Removal, Score }
+import ./scores { Fact, Player, Removal, Score, TopSize }
 
 pub type Body = offer(Offer) | receipt(Receipt)
 pub data Message { from: Size, to: Size, body: Body }
@@ -10,14 +10,14 @@ pub data Message { from: Size, to: Size, body: Body }
 Message is Bytes
 
 pub type Cluster {
-  pub readonly top_size: Size,
+  pub readonly top_size: TopSize,
   pub readonly regions: List<Region>,
   pub readonly in_flight: List<Message> = [],
   // All that has happened anywhere. It's for judging the regions, and none of them sees it.
   pub readonly history: List<Fact> = [],
 }
 
-pub fn Cluster.new(region_count: Size, top_size: Size) -> Cluster {
+pub fn Cluster.new(region_count: Size, top_size: TopSize) -> Cluster {
   regions = List.filled_by(region_count, id => Region(id, region_count, top_size))
   Cluster { top_size, regions }
 }

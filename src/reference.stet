@@ -1,8 +1,8 @@
 // The leaderboard that one machine with every fact would show. The command and the tests judge the
 // regions by it, so it's kept plain, and shares none of their code.
-import ./scores { Fact, Player, Removal, Score }
+import ./scores { Fact, Player, Removal, Score, TopSize }
 
-pub fn top_list(facts: [Fact], size: Size) -> List<Score> {
+pub fn top_list(facts: [Fact], size: TopSize) -> List<Score> {
   var recorded = List<Score>(), removals = Set<Removal>()
   for fact in facts {
     match fact {

@@ -7,7 +7,7 @@
 // its own.
 import bytes { Bytes }
 import ./board { Board }
-import ./scores { Fact, Player, Removal, Score }
+import ./scores { Fact, Player, Removal, Score, TopSize }
 
 pub data Offer {
   scores: List<Score>,
@@ -33,13 +33,13 @@ pub data Confirmed { serials: Set<Size> = Set(), removal_count: Size = 0 }
 
 pub type Region {
   pub readonly id: Size,
-  pub readonly top_size: Size,
+  pub readonly top_size: TopSize,
   pub readonly disk: Disk,
   pub readonly confirmed: List<Confirmed>,  // By peer.
   board: Board,
 }
 
-pub fn Region.new(id: Size, region_count: Size, top_size: Size) -> Region {
+pub fn Region.new(id: Size, region_count: Size, top_size: TopSize) -> Region {
   confirmed = List.filled(region_count, Confirmed {})
   Region { id, top_size, disk: Disk {}, confirmed, board: Board.new() }
 }

@@ -1,6 +1,7 @@
 // Scores, the removals that strike them out, and the order of a leaderboard.
 
 pub type Player = distinct Int
+pub type TopSize = Int where it >= 1  // How many places a list has.
 
 // One result of one game. No two scores have the same region and serial.
 pub data Score {

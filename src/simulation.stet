@@ -2,12 +2,11 @@
 // and links can go down. The same seed gives the same run.
 import random
 import ./cluster { Cluster, Message }
-import ./scores { Player, Removal, Score }
+import ./scores { Player, Removal, Score, TopSize }
 import ./traffic { Traffic }
 
 // Every round has a message for each pair of regions, so their number needs a bound.
 pub type RegionCount = Int where 1 <= it <= 1000
-pub type TopSize = Size where it >= 1
 
 // A fault is never certain, so that exchanges always settle in the end.
 pub type Percent = Int where 0 <= it <= 99
