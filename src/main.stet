@@ -1,14 +1,25 @@
 // The command line: runs a simulation, and prints its leaderboards and its traffic.
 import cli
 import io
+import system
 import ./report
+import ./script
 import ./season
 
 // Simulates game regions that agree on a leaderboard without sending each other every score.
 type Command =
   | simulate(season.Plan)  // run a random season, with lost messages and restarts
+  | play(Scenario)         // run a written scenario
+
+data Scenario {
+  file: cli.FileOrDash,  // the scenario, or - for standard input
+  seed: Int = 1,         // chooses which messages are lost, late or repeated
+}
+
+data NotText {}
 
 Command is cli.Cli
+Scenario is cli.Cli { file as "FILE" }
 
 fn simulate_season(plan: season.Plan) -> Text {
   outcome = season.run(plan)
@@ -17,12 +28,29 @@ fn simulate_season(plan: season.Plan) -> Text {
   "{boards}\n{report.traffic_saved(outcome)}"
 }
 
+fn play_scenario(scenario: Scenario) -> Text {
+  input = io.reader_or_stdin(scenario.file.path()).read_all()
+  text = input.into_text() else fail NotText {}
+  script.play(text, scenario.seed)
+}
+
 fn main() -> u8 {
   command = cli.read<Command>("leaderboards") catch e { return cli.report(e) }
   output = match command {
     :simulate(plan) => simulate_season(plan)
+    :play(scenario) => play_scenario(scenario) catch e {
+      return match e {
+        script.ScriptError(error) => report_error(1, "line {error.line_number}: {error.message}")
+        NotText(_) => report_error(2, "the scenario isn't UTF-8 text")
+        io.Error(error) => report_error(2, "{error}")
+      }
+    }
   }
 
-  io.write_stdout(output) catch e { return io.report(3, "leaderboards: output was lost: {e}") }
+  io.write_stdout(output) catch e { return report_error(3, "output was lost: {e}") }
   0
+}
+
+fn report_error(exit_code: u8, message: Str) -> u8 {
+  io.report(exit_code, "leaderboards: {system.unquoted_line(message)}")
 }

@@ -1,5 +1,8 @@
 // These tests run the real main on a simulated machine.
-import server/scenarios { run_command }
+import server/scenarios { CommandResult, run_command, write_file }
+
+const cheater: [u8] = embed "../examples/cheater.txt"
+const cheater_output: [u8] = embed "../examples/cheater.out"
 
 fn with_tool(scene: fn()) { scenarios.run(main, autostart: false, scene) }
 
@@ -26,5 +29,25 @@ test "an impossible season is refused" with scenarios {
   with_tool(() => {
     result = run_command("simulate {options}")
     expect result.exit_code == 2 and result.stdout == ""
+  })
+}
+
+test "the example prints what's kept beside it" with scenarios {
+  with_tool(() => {
+    write_file("in", cheater)
+    expect run_command("play in") == CommandResult { stdout: cheater_output.utf8_lossy() }
+  })
+}
+
+test "a scenario that's wrong or unreadable prints only why" with scenarios {
+  with_tool(() => {
+    expect run_command("play -", input: "regions a\ntop 1\nshow\nstop b\n")
+      == CommandResult { exit_code: 1, stderr: "leaderboards: line 4: there's no region named b\n" }
+    expect run_command("play x")
+      == CommandResult { exit_code: 2, stderr: "leaderboards: \"x\": no such file or folder\n" }
+
+    write_file("in", [u8(0xff)])
+    expect run_command("play in")
+      == CommandResult { exit_code: 2, stderr: "leaderboards: the scenario isn't UTF-8 text\n" }
   })
 }

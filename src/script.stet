@@ -1,0 +1,128 @@
+// Plays a written scenario, which has one instruction on each line. README.md lists them.
+import ./report
+import ./scores { Player, Score, TopSize }
+import ./simulation { Percent, RegionCount, Simulation }
+
+pub data ScriptError { line_number: Int, message: Text }
+
+data Mistake { message: Text }
+data Line { number: Int, words: List<Str> }
+
+type Stage {
+  simulation: Simulation,
+  regions: Set<Text>,  // A name's position is its id, here and for players.
+  players: Set<Text> = Set(),
+  // The scores that haven't been disqualified, by player and points, oldest first.
+  standing: Map<(Player, Int), Deque<Score>> = Map(),
+  output: Text = "",
+}
+
+// Returns what the scenario shows, followed by the final lists and the traffic.
+pub fn play(script: Str, seed: Int) -> Text {
+  var lines = List<Line>()
+  for index, text in script.lines() {
+    words = words_before_comment(text)
+    if not words.is_empty() { lines.push(Line { number: index + 1, words }) }
+  }
+
+  end = Line { number: script.lines().size + 1, words: [] }
+  regions = read_regions(lines.get(0) else end)
+  top_size = read_top_size(lines.get(1) else end)
+  var stage = Stage { simulation: Simulation(regions.size, top_size, seed), regions }
+  for line in lines[2..] {
+    stage.perform(line) catch Mistake(mistake) { fail line.error(mistake.message) }
+  }
+
+  stage.show("At the end")
+  stage.output + report.traffic_saved(stage.simulation)
+}
+
+// Only a word that begins with # starts a comment, since a player may be called ann#42.
+fn words_before_comment(text: Str) -> List<Str> {
+  var words = text.words().list()
+  if words.find_where(word => word.starts_with("#")) is some(comment) { words.truncate(comment) }
+  words
+}
+
+fn Line.error(self, message: Str) -> ScriptError { ScriptError { line_number: @number, message } }
+
+fn read_regions(line: Line) -> Set<Text> {
+  if line.words is not ["regions", ..] or RegionCount.of(line.words.size - 1) is none {
+    fail line.error("expected `regions` and from 1 to 1,000 names")
+  }
+
+  var regions = Set<Text>()
+  for name in line.words[1..] {
+    if not regions.add(name) { fail line.error("there are two regions named {name}") }
+  }
+
+  regions
+}
+
+fn read_top_size(line: Line) -> TopSize {
+  if line.words is ["top", word] and word.to_int() is some(size) and size >= 1 { return size }
+  fail line.error("expected `top` and a number of places, from 1 up")
+}
+
+fn Stage.perform(edit self, line: Line) {
+  match line.words {
+    ["score", region, player, points] =>
+      @record(@running_region(region), @player(player), read_points(points), time: line.number)
+    ["disqualify", region, player, points] =>
+      @disqualify(@running_region(region), player, read_points(points))
+    ["remove", region, player] =>
+      @simulation.remove(@running_region(region), :remove_player(@player(player)))
+    ["stop", region] => @simulation.stop(@running_region(region))
+    ["restart", region] => @simulation.restart(@region(region))
+    ["cut", a, b] => @simulation.cut(@region(a), @region(b))
+    ["mend", a, b] => @simulation.mend(@region(a), @region(b))
+    ["loss", percent] => @simulation.faults.loss = read_percent(percent)
+    ["delay", percent] => @simulation.faults.delay = read_percent(percent)
+    ["repeat", percent] => @simulation.faults.repeat = read_percent(percent)
+    ["exchange"] => @simulation.run_round()
+    ["settle"] => @simulation.settle()
+    ["show"] => @show("At line {line.number}")
+    else => fail Mistake { message: "can't understand `{line.words.join(" ")}`" }
+  }
+}
+
+fn Stage.record(edit self, region: Size, player: Player, points: Int, time: Int) {
+  score = @simulation.record(region, player, points, time)
+  @standing.get_or_insert((player, points), Deque()).push_back(score)
+}
+
+fn Stage.disqualify(edit self, region: Size, name: Str, points: Int) {
+  player = @player(name)
+  score = @standing.get_or_insert((player, points), Deque()).pop_front()
+    else fail Mistake { message: "{name} has no score of {points} left to disqualify" }
+  @simulation.remove(region, :disqualify(score))
+}
+
+fn Stage.show(edit self, title: Str) {
+  boards = report.leaderboards(@simulation, @regions.keys(), player => @players.key_at(Int(player)))
+  @output.add("{title}:\n{boards}\n")
+}
+
+fn Stage.player(edit self, name: Str) -> Player {
+  @players.add(name)
+  Player(@players.position(name) else panic("the name was just added"))
+}
+
+fn Stage.region(self, name: Str) -> Size {
+  @regions.position(name) else fail Mistake { message: "there's no region named {name}" }
+}
+
+fn Stage.running_region(self, name: Str) -> Size {
+  region = @region(name)
+  if not @simulation.is_running(region) { fail Mistake { message: "{name} is stopped" } }
+  region
+}
+
+fn read_points(word: Str) -> Int {
+  word.to_int() else fail Mistake { message: "expected a 64-bit whole number, but found {word}" }
+}
+
+fn read_percent(word: Str) -> Percent {
+  if word.to_int() is some(number) and Percent.of(number) is some(percent) { return percent }
+  fail Mistake { message: "expected a percentage from 0 to 99, but found {word}" }
+}

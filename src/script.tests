@@ -1,0 +1,65 @@
+// The lists that two regions end with, after these instructions.
+fn final_lists(instructions: [Str]) -> List<Text> {
+  output = play("regions a b\ntop 2\n{instructions.join("\n")}", seed: 1)
+  rows = output.lines().filter(line => line.starts_with("1 ") or line.starts_with("2 "))
+  rows.map(row => row.words().list().join(" "))
+}
+
+test "a tie goes to the earlier line" {
+  expect final_lists(["score b zed 5", "score a ann 5", "settle"])
+    == ["1 zed 5 zed 5 zed 5", "2 ann 5 ann 5 ann 5"]
+}
+
+test "of a player's equal scores, the oldest is disqualified" {
+  played = ["score a ann 5", "score a bob 5", "score b ann 5", "disqualify b ann 5", "settle"]
+  expect final_lists(played) == ["1 bob 5 bob 5 bob 5", "2 ann 5 ann 5 ann 5"]
+}
+
+test "a player can be removed before playing" {
+  expect final_lists(["remove b ann", "score a ann 5", "score a bob -1  # A comment", "settle"])
+    == ["1 bob -1 bob -1 bob -1"]
+}
+
+test "a # inside a name isn't a comment" {
+  expect final_lists(["score a ann 5", "remove a ann#42", "settle"]) == ["1 ann 5 ann 5 ann 5"]
+}
+
+test "nothing crosses a cut link until it's mended" {
+  apart = ["score a ann 5", "cut a b", "exchange"]
+  expect final_lists(apart) == ["1 ann 5 - ann 5"]
+  expect final_lists([apart.join("\n"), "mend b a", "exchange"]) == ["1 ann 5 ann 5 ann 5"]
+}
+
+test "a fault can be turned on" {
+  expect final_lists([each("loss 99", "delay 99"), "score a ann 5", "exchange"])
+    == ["1 ann 5 - ann 5"]
+  expect play("regions a b\ntop 1\nrepeat 99\nscore a ann 5\nexchange\nexchange", seed: 1)
+    .contains("Messages: 3 sent")
+}
+
+test "a wrong heading is reported with its line" {
+  (script, line_number, message) = each(
+    ("", 1, "expected `regions` and from 1 to 1,000 names"),
+    ("\nregions\ntop 1", 2, "expected `regions` and from 1 to 1,000 names"),
+    ("regions a a", 1, "there are two regions named a"),
+    ("regions a\n", 2, "expected `top` and a number of places, from 1 up"),
+    ("regions a\ntop 0", 2, "expected `top` and a number of places, from 1 up"),
+  )
+
+  expect play(script, seed: 1) fails error and error == ScriptError { line_number, message }
+}
+
+test "a wrong instruction is reported with its line" {
+  (instruction, message) = each(
+    ("score c ann 1", "there's no region named c"),
+    ("score b ann 1", "b is stopped"),
+    ("remove b ann", "b is stopped"),
+    ("score a ann 1.5", "expected a 64-bit whole number, but found 1.5"),
+    ("disqualify a ann 1", "ann has no score of 1 left to disqualify"),
+    ("loss 100", "expected a percentage from 0 to 99, but found 100"),
+    ("score a ann", "can't understand `score a ann`"),
+  )
+
+  expect play("regions a b\ntop 1\nstop b\n{instruction}", seed: 1) fails error
+    and error == ScriptError { line_number: 4, message }
+}
