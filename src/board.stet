@@ -42,6 +42,12 @@ pub fn Board.learn(edit self, fact: Fact) {
   }
 }
 
+pub fn Board.learn_all(edit self, facts: [Fact]) {
+  claim @learned == old @learned + facts
+
+  for fact in facts { @learn(fact) }
+}
+
 // The best score of each of the best players, in order.
 pub fn Board.top(self, size: TopSize) -> List<Score> {
   claim result == @top_list(size)

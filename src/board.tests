@@ -3,7 +3,7 @@ import ./samples { ann, bob, recorded, score_of }
 
 fn board_of(facts: [Fact]) -> Board {
   var board = Board.new()
-  for fact in facts { board.learn(fact) }
+  board.learn_all(facts)
   board
 }
 

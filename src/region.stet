@@ -7,6 +7,7 @@
 // its own.
 import bytes { Bytes }
 import ./board { Board }
+import ./rules { is_struck_out, is_top_list }
 import ./scores { Fact, Player, Removal, Score, TopSize }
 
 pub data Offer {
@@ -16,6 +17,8 @@ pub data Offer {
 }
 
 Offer is Bytes
+
+pub spec fn Offer.has(self, fact: Fact) -> Bool { is_among(fact, @removals, @scores) }
 
 // Says what a region has saved of its peer's. That stays true for good, so a receipt may be late or
 // repeated, or outlive a restart.
@@ -28,6 +31,10 @@ pub data Disk {
   received: List<Fact> = [],
 }
 
+spec fn Disk.has(self, fact: Fact) -> Bool {
+  @received.has(fact) or is_among(fact, @removals, @scores)
+}
+
 // What one peer has confirmed. Forgetting it only costs a resend.
 pub data Confirmed { serials: Set<Size> = Set(), removal_count: Size = 0 }
 
@@ -38,15 +45,74 @@ pub type Region {
   pub readonly confirmed: List<Confirmed>,  // By peer.
   board: Board,
 }
+  // All that it knows is on its disk.
+  claim every fact: Fact { @knows(fact) == @disk.has(fact) }
+  claim every serial, score in @disk.scores { score.region == @id and score.serial == serial }
+  claim every confirmed in @confirmed { confirmed.removal_count <= @disk.removals.size }
+  // It never forgets a score or a removal, even in a restart.
+  claim every method { @follows(old self) }
+
+pub spec fn Region.facts(self) -> [Fact] { @board.learned }
+
+pub spec fn Region.knows(self, fact: Fact) -> Bool { @facts().has(fact) }
+
+pub spec fn Region.top_list(self) -> [Score] { @board.top_list(@top_size) }
+
+// True if this could be the same region at a later time.
+pub spec fn Region.follows(self, earlier: Region) -> Bool {
+  (@id, @top_size, @confirmed.size) == (earlier.id, earlier.top_size, earlier.confirmed.size)
+    and earlier.disk.scores.is_prefix_of(@disk.scores)
+    and earlier.disk.removals.is_prefix_of(@disk.removals)
+    and every fact: Fact {
+      if earlier.knows(fact) { @knows(fact) }
+    }
+}
+
+// True if the peer has confirmed all this region's removals, and all its scores that are on its
+// list.
+pub spec fn Region.is_done_with(self, peer: Size) -> Bool {
+  @confirmed.get(peer) is some(confirmed)
+    and confirmed.removal_count == @disk.removals.size
+    and every score in @top_list() { score.region != @id or confirmed.serials.has(score.serial) }
+}
+
+pub spec fn Region.has_no_receipts(self) -> Bool {
+  every confirmed in @confirmed {
+    confirmed.serials.is_empty() and confirmed.removal_count == 0
+  }
+}
+
+pub proof fn Region.is_right(self) {
+  claim is_top_list(@top_list(), @top_size, @facts())
+
+  @board.is_right(@top_size)
+}
 
 pub fn Region.new(id: Size, region_count: Size, top_size: TopSize) -> Region {
+  claim (result.id, result.top_size, result.confirmed.size) == (id, top_size, region_count)
+  claim result.facts().is_empty() and result.disk == Disk {} and result.has_no_receipts()
+
   confirmed = List.filled(region_count, Confirmed {})
   Region { id, top_size, disk: Disk {}, confirmed, board: Board.new() }
 }
 
-pub fn Region.top(self) -> List<Score> { @board.top(@top_size) }
+pub fn Region.top(self) -> List<Score> {
+  claim result == @top_list()
+
+  // Settled or not, the list is right for what this region knows.
+  claim is_top_list(result, @top_size, @facts())
+  claim every score in result { not is_struck_out(score, @facts()) }
+
+  proof @is_right()
+  @board.top(@top_size)
+}
 
 pub fn Region.record(edit self, player: Player, points: Int, time: Int) -> Score {
+  claim (result.player, result.points, result.time) == (player, points, time)
+  claim @facts() == (old self).facts() + [Fact.score(result)]
+  claim @disk == Disk { ..old @disk, scores: old @disk.scores + [result] }
+  claim identical(@confirmed, old @confirmed)
+
   score = Score { player, points, time, region: @id, serial: @disk.scores.size }
   @disk.scores.push(score)
   @board.learn(:score(score))
@@ -54,6 +120,10 @@ pub fn Region.record(edit self, player: Player, points: Int, time: Int) -> Score
 }
 
 pub fn Region.remove(edit self, removal: Removal) {
+  claim @facts() == (old self).facts() + [Fact.removal(removal)]
+  claim @disk == Disk { ..old @disk, removals: old @disk.removals + [removal] }
+  claim identical(@confirmed, old @confirmed)
+
   @disk.removals.push(removal)
   @board.learn(:removal(removal))
 }
@@ -61,6 +131,17 @@ pub fn Region.remove(edit self, removal: Removal) {
 // Returns none if this region has nothing that the peer needs.
 pub fn Region.offer_for(self, peer: Size) -> Offer? {
   require peer < @confirmed.size
+  claim (result is none) == @is_done_with(peer)
+
+  // A score is only sent by its own region, and only while it's on that region's list.
+  claim if result is some(offer) {
+    every score in offer.scores { score.region == @id and @top_list().has(score) }
+  }
+
+  claim if result is some(offer) {
+    offer.first_removal == @confirmed[peer].removal_count
+      and offer.removals == @disk.removals[offer.first_removal..]
+  }
 
   confirmed = @confirmed[peer]
   scores = @top().filter(score => score.region == @id and not confirmed.serials.has(score.serial))
@@ -70,8 +151,15 @@ pub fn Region.offer_for(self, peer: Size) -> Offer? {
 }
 
 pub fn Region.accept(edit self, offer: Offer) -> Receipt {
-  for removal in offer.removals { @receive(:removal(removal)) }
-  for score in offer.scores { @receive(:score(score)) }
+  claim every fact: Fact { @knows(fact) == ((old self).knows(fact) or offer.has(fact)) }
+  claim @disk.scores == old @disk.scores and @disk.removals == old @disk.removals
+  claim identical(@confirmed, old @confirmed)
+  claim result.serials == offer.scores.map(score => score.serial)
+  claim result.removal_count == offer.first_removal + offer.removals.size
+
+  facts = facts_of(offer.removals, offer.scores)
+  @disk.received.extend(facts)
+  @board.learn_all(facts)
 
   Receipt {
     serials: offer.scores.map(score => score.serial),
@@ -79,13 +167,19 @@ pub fn Region.accept(edit self, offer: Offer) -> Receipt {
   }
 }
 
-fn Region.receive(edit self, fact: Fact) {
-  @disk.received.push(fact)
-  @board.learn(fact)
-}
-
 pub fn Region.confirm(edit self, peer: Size, receipt: Receipt) {
   require peer < @confirmed.size, receipt.removal_count <= @disk.removals.size
+  claim @facts() == (old self).facts() and @disk == old @disk
+  claim every other in 0..@confirmed.size {
+    other == peer or identical(@confirmed[other], (old @confirmed)[other])
+  }
+
+  claim every serial in @confirmed[peer].serials {
+    (old @confirmed)[peer].serials.has(serial) or receipt.serials.has(serial)
+  }
+
+  claim @confirmed[peer].removal_count
+    == max((old @confirmed)[peer].removal_count, receipt.removal_count)
 
   edit confirmed = @confirmed[peer]
   confirmed.serials.extend(receipt.serials)
@@ -94,14 +188,31 @@ pub fn Region.confirm(edit self, peer: Size, receipt: Receipt) {
 
 // Loses everything in memory, and starts again from the disk.
 pub fn Region.restart(edit self) {
+  claim every fact: Fact { @knows(fact) == (old self).knows(fact) }
+  claim @disk == old @disk and @has_no_receipts()
+
   @confirmed = List.filled(@confirmed.size, Confirmed {})
   @board = board_from(@disk)
 }
 
 fn board_from(disk: Disk) -> Board {
+  claim every fact: Fact { result.learned.has(fact) == disk.has(fact) }
+
   var board = Board.new()
-  for removal in disk.removals { board.learn(:removal(removal)) }
-  for fact in disk.received { board.learn(fact) }
-  for score in disk.scores { board.learn(:score(score)) }
+  board.learn_all(disk.received)
+  board.learn_all(facts_of(disk.removals, disk.scores))
   board
+}
+
+fn facts_of(removals: [Removal], scores: [Score]) -> List<Fact> {
+  claim every fact: Fact { result.has(fact) == is_among(fact, removals, scores) }
+
+  removals.map(removal => Fact.removal(removal)) + scores.map(score => Fact.score(score))
+}
+
+spec fn is_among(fact: Fact, removals: [Removal], scores: [Score]) -> Bool {
+  match fact {
+    :score(score) => scores.has(score)
+    :removal(removal) => removals.has(removal)
+  }
 }
