@@ -16,14 +16,78 @@ pub type Cluster {
   // All that has happened anywhere. It's for judging the regions, and none of them sees it.
   pub readonly history: List<Fact> = [],
 }
+  claim every id, region in @regions {
+    (region.id, region.top_size, region.confirmed.size) == (id, @top_size, @regions.size)
+  }
+  // No region makes anything up.
+  claim every region in @regions {
+    every fact: Fact {
+      if region.knows(fact) { @history.has(fact) }
+    }
+  }
+  // Nothing is ever lost: each score and removal is still on the disk of the region that it began
+  // in.
+  claim every fact in @history { is_at_home(fact, @regions) }
+  // A region only believes that a peer has something if it does.
+  claim every sender in @regions {
+    every peer, confirmed in sender.confirmed {
+      peer < @regions.size
+        and has_scores(@regions[peer], sender, confirmed.serials.keys())
+        and has_removals(@regions[peer], sender, confirmed.removal_count)
+    }
+  }
+  claim every message in @in_flight { is_truthful(message, @regions) }
+  // Whatever happens next, no region forgets anything.
+  claim every method {
+    (old @history).is_prefix_of(@history)
+      and @regions.size == old @regions.size
+      and every id, region in @regions { region.follows((old @regions)[id]) }
+  }
+
+spec fn is_at_home(fact: Fact, regions: [Region]) -> Bool {
+  match fact {
+    :score(score) => regions.get(score.region) is some(home) and home.has_recorded(score)
+    :removal(removal) => regions.any(home => home.disk.removals.has(removal))
+  }
+}
+
+spec fn has_scores(peer: Region, home: Region, serials: [Size]) -> Bool {
+  every serial in serials {
+    home.disk.scores.get(serial) is some(score) and peer.knows(:score(score))
+  }
+}
+
+spec fn has_removals(peer: Region, home: Region, count: Int) -> Bool {
+  count <= home.disk.removals.size
+    and every i in 0..count { peer.knows(:removal(home.disk.removals[i])) }
+}
+
+spec fn is_truthful(message: Message, regions: [Region]) -> Bool {
+  from = regions.get(message.from) else return false
+  to = regions.get(message.to) else return false
+  match message.body {
+    :offer(offer) => has_removals(to, from, offer.first_removal)
+      and (every score in offer.scores { from.has_recorded(score) })
+      and every i, removal in offer.removals {
+        from.disk.removals.get(offer.first_removal + i) == removal
+      }
+    :receipt(receipt) =>
+      has_scores(from, to, receipt.serials) and has_removals(from, to, receipt.removal_count)
+  }
+}
 
 pub fn Cluster.new(region_count: Size, top_size: TopSize) -> Cluster {
+  claim result.regions.size == region_count and result.top_size == top_size
+  claim result.history.is_empty()
+
   regions = List.filled_by(region_count, id => Region(id, region_count, top_size))
   Cluster { top_size, regions }
 }
 
 pub fn Cluster.record(edit self, region: Size, player: Player, points: Int, time: Int) -> Score {
   require region < @regions.size
+  claim result.player == player and result.points == points and result.time == time
+  claim @history == old @history + [Fact.score(result)]
 
   score = @regions[region].record(player, points, time)
   @history.push(:score(score))
@@ -32,6 +96,8 @@ pub fn Cluster.record(edit self, region: Size, player: Player, points: Int, time
 
 pub fn Cluster.remove(edit self, region: Size, removal: Removal) {
   require region < @regions.size
+  claim @history == old @history + [Fact.removal(removal)]
+  claim @regions[region].knows(:removal(removal))
 
   @regions[region].remove(removal)
   @history.push(:removal(removal))

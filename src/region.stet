@@ -56,6 +56,10 @@ pub spec fn Region.facts(self) -> [Fact] { @board.learned }
 
 pub spec fn Region.knows(self, fact: Fact) -> Bool { @facts().has(fact) }
 
+pub spec fn Region.has_recorded(self, score: Score) -> Bool {
+  @disk.scores.get(score.serial) == score
+}
+
 pub spec fn Region.top_list(self) -> [Score] { @board.top_list(@top_size) }
 
 // True if this could be the same region at a later time.
