@@ -2,7 +2,10 @@
 // message at any time, as often as it likes, or never.
 import bytes { Bytes }
 import ./region { Offer, Receipt, Region }
+import ./rules { accounts_for, beats, is_in_order, is_top_list, is_valid }
 import ./scores { Fact, Player, Removal, Score, TopSize }
+
+part proofs/agreement
 
 pub type Body = offer(Offer) | receipt(Receipt)
 pub data Message { from: Size, to: Size, body: Body }
@@ -146,7 +149,25 @@ pub fn Cluster.drop(edit self, index: Size) {
 
 // Exchanges have settled when no region has anything to offer another.
 pub fn Cluster.is_settled(self) -> Bool {
+  claim result == @has_settled()
+
   every from in 0..@regions.size {
     every to in 0..@regions.size { from == to or @regions[from].offer_for(to) is none }
+  }
+}
+
+spec fn Cluster.has_settled(self) -> Bool {
+  every from, sender in @regions {
+    every to in 0..@regions.size { from == to or sender.is_done_with(to) }
+  }
+}
+
+// Once exchanges settle, every region shows exactly the top list of all the valid scores.
+pub proof fn Cluster.agrees_once_settled(self, truth: [Score]) {
+  require @is_settled(), is_top_list(truth, @top_size, @history)
+  claim every region in @regions { region.top() == truth }
+
+  prove every id in 0..@regions.size { @regions[id].top_list() == truth } by {
+    @shows_true_list(truth, id)
   }
 }

@@ -1,0 +1,100 @@
+// Why regions that have settled all show the list that every fact would give.
+//
+// Go down the true list. If every region knows its first n scores, then every region's list starts
+// with them. The next one's own region knows that one too, so lists it, and so has sent it to all.
+part of cluster
+
+proof fn Cluster.shows_true_list(self, truth: [Score], id: Size) {
+  require @has_settled(), is_top_list(truth, @top_size, @history), id < @regions.size
+  claim @regions[id].top_list() == truth
+
+  @all_know_first(truth, truth.size)
+  @lists_what_it_knows(truth, id, truth.size)
+  @regions[id].is_right()
+  shown = @regions[id].top_list()
+  if shown.size > truth.size {
+    @judges_rightly(id, shown[truth.size])
+    next_is_no_worse(shown, truth, @top_size, truth.size)
+  }
+}
+
+proof fn Cluster.all_know_first(self, truth: [Score], count: Int) {
+  require @has_settled(), is_top_list(truth, @top_size, @history), 0 <= count <= truth.size
+  claim every region in @regions {
+    every i in 0..count { region.knows(:score(truth[i])) }
+  }
+
+  if count > 0 {
+    @all_know_first(truth, count - 1)
+    score = truth[count - 1]
+    prove is_at_home(:score(score), @regions)
+    home = @regions[score.region]
+    prove home.knows(:score(score))
+    @lists_what_it_knows(truth, score.region, count)
+    prove home.top_list().has(score)
+    prove every peer in 0..@regions.size { @regions[peer].knows(:score(score)) } by {
+      @has_shared(score, peer)
+    }
+  }
+}
+
+proof fn Cluster.has_shared(self, score: Score, peer: Size) {
+  require @has_settled(), peer < @regions.size, @history.has(:score(score))
+  require score.region < @regions.size, @regions[score.region].top_list().has(score)
+  claim @regions[peer].knows(:score(score))
+
+  prove is_at_home(:score(score), @regions)
+
+  if peer != score.region { prove @regions[score.region].is_done_with(peer) }
+}
+
+// A region that knows how the true list starts has a list that starts the same way.
+proof fn Cluster.lists_what_it_knows(self, truth: [Score], id: Size, count: Int) {
+  require @has_settled(), is_top_list(truth, @top_size, @history), id < @regions.size
+  require 0 <= count <= truth.size, every i in 0..count { @regions[id].knows(:score(truth[i])) }
+  claim start_alike(@regions[id].top_list(), truth, count)
+
+  if count > 0 {
+    at = count - 1
+    shown = @regions[id].top_list()
+    @lists_what_it_knows(truth, id, at)
+    @regions[id].is_right()
+    @judges_rightly(id, truth[at])
+    next_is_no_worse(truth, shown, @top_size, at)
+    @judges_rightly(id, shown[at])
+    next_is_no_worse(shown, truth, @top_size, at)
+  }
+}
+
+// Every removal has reached every region, so each one is right about the scores that it knows.
+proof fn Cluster.judges_rightly(self, id: Size, score: Score) {
+  require @has_settled(), id < @regions.size, @regions[id].knows(:score(score))
+  claim is_valid(score, @regions[id].facts()) == is_valid(score, @history)
+
+  @has_heard_of(id, :disqualify(score))
+  @has_heard_of(id, :remove_player(score.player))
+}
+
+proof fn Cluster.has_heard_of(self, id: Size, removal: Removal) {
+  require @has_settled(), id < @regions.size
+  claim @regions[id].knows(:removal(removal)) == @history.has(:removal(removal))
+
+  if @history.has(:removal(removal)) {
+    prove is_at_home(:removal(removal), @regions)
+    if @regions.first_where(home => home.disk.removals.has(removal)) is some(home) {
+      if home.id != id { prove home.is_done_with(id) }
+    }
+  }
+}
+
+spec fn start_alike(a: [Score], b: [Score], count: Int) -> Bool {
+  count <= a.size and count <= b.size and every i in 0..count { a[i] == b[i] }
+}
+
+// If two lists start alike, and one accounts for the other's next score, then its own next score is
+// at least as good.
+proof fn next_is_no_worse(a: [Score], b: [Score], size: Int, at: Int) {
+  require is_in_order(a), is_in_order(b), 0 <= at < a.size <= size
+  require start_alike(a, b, at), accounts_for(b, size, a[at])
+  claim at < b.size and not beats(a[at], b[at])
+}
