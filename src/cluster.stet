@@ -1,6 +1,7 @@
 // All the regions, and the messages between them. The caller plays the network, and may deliver any
 // message at any time, as often as it likes, or never.
 import bytes { Bytes }
+import ./reference
 import ./region { Offer, Receipt, Region }
 import ./rules { accounts_for, beats, is_in_order, is_top_list, is_valid }
 import ./scores { Fact, Player, Removal, Score, TopSize }
@@ -163,11 +164,13 @@ spec fn Cluster.has_settled(self) -> Bool {
 }
 
 // Once exchanges settle, every region shows exactly the top list of all the valid scores.
-pub proof fn Cluster.agrees_once_settled(self, truth: [Score]) {
-  require @is_settled(), is_top_list(truth, @top_size, @history)
-  claim every region in @regions { region.top() == truth }
+pub proof fn Cluster.agrees_once_settled(self) {
+  require @is_settled()
+  claim every region in @regions { region.top() == reference.top_list(@history, @top_size) }
 
-  prove every id in 0..@regions.size { @regions[id].top_list() == truth } by {
-    @shows_true_list(truth, id)
+  prove every id in 0..@regions.size {
+    @regions[id].top_list() == reference.top_list(@history, @top_size)
+  } by {
+    @shows_true_list(reference.top_list(@history, @top_size), id)
   }
 }
