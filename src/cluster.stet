@@ -116,6 +116,13 @@ pub fn Cluster.restart(edit self, region: Size) {
 // Returns the message that it sent, if there was anything to offer.
 pub fn Cluster.send_offer(edit self, from: Size, to: Size) -> Message? {
   require from < @regions.size, to < @regions.size, from != to
+  claim if result is some(message) {
+    message.body is :offer(offer)
+      and offer.scores.all(score => @regions[from].top_list().has(score))
+  }
+
+  claim @in_flight
+    == if result is some(message) { old @in_flight + [message] } else { old @in_flight }
 
   message = Message { from, to, body: :offer(try @regions[from].offer_for(to)) }
   @in_flight.push(message)
