@@ -12,6 +12,8 @@ proof fn Cluster.shows_true_list(self, truth: [Score], id: Size) {
   @lists_what_it_knows(truth, id, truth.size)
   @regions[id].is_right()
   shown = @regions[id].top_list()
+
+  // A longer list would have a valid score that the true one doesn't account for.
   if shown.size > truth.size {
     @judges_rightly(id, shown[truth.size])
     next_is_no_worse(shown, truth, @top_size, truth.size)
@@ -27,11 +29,7 @@ proof fn Cluster.all_know_first(self, truth: [Score], count: Int) {
   if count > 0 {
     @all_know_first(truth, count - 1)
     score = truth[count - 1]
-    prove is_at_home(:score(score), @regions)
-    home = @regions[score.region]
-    prove home.knows(:score(score))
     @lists_what_it_knows(truth, score.region, count)
-    prove home.top_list().has(score)
     prove every peer in 0..@regions.size { @regions[peer].knows(:score(score)) } by {
       @has_shared(score, peer)
     }
@@ -42,8 +40,6 @@ proof fn Cluster.has_shared(self, score: Score, peer: Size) {
   require @has_settled(), peer < @regions.size, @history.has(:score(score))
   require score.region < @regions.size, @regions[score.region].top_list().has(score)
   claim @regions[peer].knows(:score(score))
-
-  prove is_at_home(:score(score), @regions)
 
   if peer != score.region { prove @regions[score.region].is_done_with(peer) }
 }
@@ -61,6 +57,8 @@ proof fn Cluster.lists_what_it_knows(self, truth: [Score], id: Size, count: Int)
     @regions[id].is_right()
     @judges_rightly(id, truth[at])
     next_is_no_worse(truth, shown, @top_size, at)
+
+    // The same holds the other way round, so the two scores are equal.
     @judges_rightly(id, shown[at])
     next_is_no_worse(shown, truth, @top_size, at)
   }
@@ -72,19 +70,14 @@ proof fn Cluster.judges_rightly(self, id: Size, score: Score) {
   claim is_valid(score, @regions[id].facts()) == is_valid(score, @history)
 
   @has_heard_of(id, :disqualify(score))
+
+  // This is the only other removal that could strike it out.
   @has_heard_of(id, :remove_player(score.player))
 }
 
 proof fn Cluster.has_heard_of(self, id: Size, removal: Removal) {
   require @has_settled(), id < @regions.size
   claim @regions[id].knows(:removal(removal)) == @history.has(:removal(removal))
-
-  if @history.has(:removal(removal)) {
-    prove is_at_home(:removal(removal), @regions)
-    if @regions.first_where(home => home.disk.removals.has(removal)) is some(home) {
-      if home.id != id { prove home.is_done_with(id) }
-    }
-  }
 }
 
 spec fn start_alike(a: [Score], b: [Score], count: Int) -> Bool {
