@@ -15,3 +15,6 @@
 ## Other rules
 - Any region may disqualify any score or remove any player, even one that it has never seen.
 - A region sends only its own scores and removals, and relays nothing. So exchanges settle only while every region is running and can reach every other.
+- A disqualification goes to every region and spells out its score, even one that was held back. Rule 5 is about scores that are sent to be listed.
+- A region's disk only grows. It keeps removed scores too, though they never count again.
+- A random season never stops its last running region. That one restarts at once.
