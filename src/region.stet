@@ -24,6 +24,11 @@ pub spec fn Offer.has(self, fact: Fact) -> Bool { is_among(fact, @removals, @sco
 // repeated, or outlive a restart.
 pub data Receipt { serials: List<Size>, removal_count: Size }
 
+pub spec fn Receipt.answers(self, offer: Offer) -> Bool {
+  @serials == offer.scores.map(score => score.serial)
+    and @removal_count == offer.first_removal + offer.removals.size
+}
+
 // All that survives a restart.
 pub data Disk {
   scores: List<Score> = [],      // Recorded here, in order of serial.
@@ -38,6 +43,11 @@ spec fn Disk.has(self, fact: Fact) -> Bool {
 // What one peer has confirmed. Forgetting it only costs a resend.
 pub data Confirmed { serials: Set<Size> = Set(), removal_count: Size = 0 }
 
+pub spec fn Confirmed.covers(self, receipt: Receipt) -> Bool {
+  @removal_count >= receipt.removal_count
+    and every serial in receipt.serials { @serials.has(serial) }
+}
+
 pub type Region {
   pub readonly id: Size,
   pub readonly top_size: TopSize,
@@ -51,6 +61,8 @@ pub type Region {
   claim every confirmed in @confirmed { confirmed.removal_count <= @disk.removals.size }
   // It never forgets a score or a removal, even in a restart.
   claim every method { @follows(old self) }
+  // Only a restart makes it forget what a peer has confirmed.
+  claim every method except [restart] { @keeps_receipts_of(old self) }
 
 pub spec fn Region.facts(self) -> [Fact] { @board.learned }
 
@@ -69,6 +81,27 @@ pub spec fn Region.follows(self, earlier: Region) -> Bool {
     and earlier.disk.removals.is_prefix_of(@disk.removals)
     and every fact: Fact {
       if earlier.knows(fact) { @knows(fact) }
+    }
+}
+
+pub spec fn Region.keeps_receipts_of(self, earlier: Region) -> Bool {
+  @confirmed.size == earlier.confirmed.size and every peer, confirmed in earlier.confirmed {
+    confirmed.removal_count <= @confirmed[peer].removal_count
+      and every serial in confirmed.serials { @confirmed[peer].serials.has(serial) }
+  }
+}
+
+// True if the offer holds all that the peer needs from this region, and nothing else.
+pub spec fn Region.should_offer(self, peer: Size, offer: Offer) -> Bool {
+  confirmed = @confirmed.get(peer) else return false
+  offer.first_removal == confirmed.removal_count
+    and offer.removals == @disk.removals[confirmed.removal_count..]
+    and offer.scores.size <= @top_size
+    and every score: Score {
+      offer.scores.has(score)
+        == (score.region == @id
+          and @top_list().has(score)
+          and not confirmed.serials.has(score.serial))
     }
 }
 
@@ -142,10 +175,7 @@ pub fn Region.offer_for(self, peer: Size) -> Offer? {
     every score in offer.scores { score.region == @id and @top_list().has(score) }
   }
 
-  claim if result is some(offer) {
-    offer.first_removal == @confirmed[peer].removal_count
-      and offer.removals == @disk.removals[offer.first_removal..]
-  }
+  claim if result is some(offer) { @should_offer(peer, offer) }
 
   confirmed = @confirmed[peer]
   scores = @top().filter(score => score.region == @id and not confirmed.serials.has(score.serial))
@@ -158,8 +188,7 @@ pub fn Region.accept(edit self, offer: Offer) -> Receipt {
   claim every fact: Fact { @knows(fact) == ((old self).knows(fact) or offer.has(fact)) }
   claim @disk.scores == old @disk.scores and @disk.removals == old @disk.removals
   claim identical(@confirmed, old @confirmed)
-  claim result.serials == offer.scores.map(score => score.serial)
-  claim result.removal_count == offer.first_removal + offer.removals.size
+  claim result.answers(offer)
 
   facts = facts_of(offer.removals, offer.scores)
   @disk.received.extend(facts)
@@ -173,6 +202,7 @@ pub fn Region.accept(edit self, offer: Offer) -> Receipt {
 
 pub fn Region.confirm(edit self, peer: Size, receipt: Receipt) {
   require peer < @confirmed.size, receipt.removal_count <= @disk.removals.size
+  claim @confirmed[peer].covers(receipt)
   claim @facts() == (old self).facts() and @disk == old @disk
   claim every other in 0..@confirmed.size {
     other == peer or identical(@confirmed[other], (old @confirmed)[other])

@@ -22,6 +22,30 @@ test "only a score that's on the list is sent, and only once" {
   expect west.top() == [best]
 }
 
+test "an offer holds every listed score that the peer hasn't confirmed, and no other" {
+  var east = Region(0, 3, top_size: 3), west = Region(1, 3, top_size: 3)
+  second = east.record(ann, 20, time: 0)
+  _ = send(edit east, edit west)
+  first = east.record(bob, 30, time: 1)
+  third = east.record(cy, 10, time: 2)
+  expect east.offer_for(2)?.scores == [first, second, third]
+  expect send(edit east, edit west) == [first, third]
+  expect east.offer_for(west.id) is none
+}
+
+test "a confirmed score isn't sent again when it returns to the list, but is after a restart" {
+  var (east, west) = new_pair()
+  fair = east.record(ann, 10, time: 0)
+  expect send(edit east, edit west) == [fair]
+  cheat = east.record(bob, 99, time: 1)
+  expect send(edit east, edit west) == [cheat]
+  east.remove(:disqualify(cheat))
+  expect send(edit east, edit west).is_empty() and west.top() == [fair]
+
+  east.restart()
+  expect send(edit east, edit west) == [fair]
+}
+
 test "a removal in another region releases a held-back score" {
   var (east, west) = new_pair()
   hidden = east.record(ann, 10, time: 0)
