@@ -13,6 +13,13 @@ pub data Message { from: Size, to: Size, body: Body }
 
 Message is Bytes
 
+pub spec fn Message.is_reply_to(self, sent: Message) -> Bool {
+  (@from, @to) == (sent.to, sent.from)
+    and sent.body is :offer(offer)
+    and @body is :receipt(receipt)
+    and receipt.answers(offer)
+}
+
 pub type Cluster {
   pub readonly top_size: TopSize,
   pub readonly regions: List<Region>,
@@ -47,6 +54,23 @@ pub type Cluster {
       and @regions.size == old @regions.size
       and every id, region in @regions { region.follows((old @regions)[id]) }
   }
+  // No offer goes out with a score that's off its sender's list, or that the peer has confirmed.
+  claim every method {
+    every message in @in_flight {
+      if message.body is :offer(offer) and not (old @in_flight).has(message) {
+        @regions[message.from].should_offer(message.to, offer)
+      }
+    }
+  }
+  claim every method except [restart] {
+    every id, region in @regions { region.keeps_receipts_of((old @regions)[id]) }
+  }
+
+// True if no region but this one is any different.
+pub spec fn Cluster.differs_only_in(self, id: Size, earlier: Cluster) -> Bool {
+  @regions.size == earlier.regions.size
+    and every other, region in @regions { other == id or identical(region, earlier.regions[other]) }
+}
 
 spec fn is_at_home(fact: Fact, regions: [Region]) -> Bool {
   match fact {
@@ -82,7 +106,7 @@ spec fn is_truthful(message: Message, regions: [Region]) -> Bool {
 
 pub fn Cluster.new(region_count: Size, top_size: TopSize) -> Cluster {
   claim result.regions.size == region_count and result.top_size == top_size
-  claim result.history.is_empty()
+  claim result.history.is_empty() and result.in_flight.is_empty()
 
   regions = List.filled_by(region_count, id => Region(id, region_count, top_size))
   Cluster { top_size, regions }
@@ -91,7 +115,9 @@ pub fn Cluster.new(region_count: Size, top_size: TopSize) -> Cluster {
 pub fn Cluster.record(edit self, region: Size, player: Player, points: Int, time: Int) -> Score {
   require region < @regions.size
   claim result.player == player and result.points == points and result.time == time
+  claim result.region == region and @regions[region].knows(:score(result))
   claim @history == old @history + [Fact.score(result)]
+  claim @differs_only_in(region, old self) and @in_flight == old @in_flight
 
   score = @regions[region].record(player, points, time)
   @history.push(:score(score))
@@ -102,6 +128,7 @@ pub fn Cluster.remove(edit self, region: Size, removal: Removal) {
   require region < @regions.size
   claim @history == old @history + [Fact.removal(removal)]
   claim @regions[region].knows(:removal(removal))
+  claim @differs_only_in(region, old self) and @in_flight == old @in_flight
 
   @regions[region].remove(removal)
   @history.push(:removal(removal))
@@ -109,6 +136,8 @@ pub fn Cluster.remove(edit self, region: Size, removal: Removal) {
 
 pub fn Cluster.restart(edit self, region: Size) {
   require region < @regions.size
+  claim @history == old @history and @regions[region].has_no_receipts()
+  claim @differs_only_in(region, old self) and @in_flight == old @in_flight
 
   @regions[region].restart()
 }
@@ -116,11 +145,14 @@ pub fn Cluster.restart(edit self, region: Size) {
 // Returns the message that it sent, if there was anything to offer.
 pub fn Cluster.send_offer(edit self, from: Size, to: Size) -> Message? {
   require from < @regions.size, to < @regions.size, from != to
+  claim (result is none) == @regions[from].is_done_with(to)
   claim if result is some(message) {
-    message.body is :offer(offer)
-      and offer.scores.all(score => @regions[from].top_list().has(score))
+    (message.from, message.to) == (from, to)
+      and message.body is :offer(offer)
+      and @regions[from].should_offer(to, offer)
   }
 
+  claim identical(self, Cluster { ..old self, in_flight: @in_flight })
   claim @in_flight
     == if result is some(message) { old @in_flight + [message] } else { old @in_flight }
 
@@ -132,6 +164,28 @@ pub fn Cluster.send_offer(edit self, from: Size, to: Size) -> Message? {
 // Returns the reply that was sent, if any. The message stays in flight until it's dropped.
 pub fn Cluster.deliver(edit self, index: Size) -> Message? {
   require index < @in_flight.size
+  spec sent = (old @in_flight)[index]
+  spec receiver = (old @regions)[sent.to]
+
+  // An offer teaches its receiver all that it holds, and is answered.
+  claim if sent.body is :offer(offer) {
+    (every fact: Fact {
+      @regions[sent.to].knows(fact) == (receiver.knows(fact) or offer.has(fact))
+    })
+      and identical(@regions[sent.to].confirmed, receiver.confirmed)
+      and result is some(reply)
+      and reply.is_reply_to(sent)
+  }
+
+  // A receipt is taken note of, and isn't answered.
+  claim if sent.body is :receipt(receipt) {
+    @regions[sent.to].confirmed[sent.from].covers(receipt)
+      and @regions[sent.to].facts() == receiver.facts()
+      and result is none
+  }
+
+  claim @in_flight == if result is some(reply) { old @in_flight + [reply] } else { old @in_flight }
+  claim @history == old @history and @differs_only_in(sent.to, old self)
 
   message = @in_flight[index]
   match message.body {
@@ -151,6 +205,11 @@ pub fn Cluster.deliver(edit self, index: Size) -> Message? {
 // The last message takes the place of this one.
 pub fn Cluster.drop(edit self, index: Size) {
   require index < @in_flight.size
+  claim identical(self, Cluster { ..old self, in_flight: @in_flight })
+  claim @in_flight.size == old @in_flight.size - 1
+  claim every at, message in @in_flight {
+    message == (old @in_flight)[if at == index { @in_flight.size } else { at }]
+  }
 
   _ = @in_flight.swap_remove(index)
 }

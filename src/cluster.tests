@@ -88,3 +88,28 @@ test "whenever exchanges have settled, every list is the reference's" (
     }
   }
 }
+
+// The receipts are tracked here from the messages alone, and not from what the regions remember.
+test "no score is offered to a peer whose receipt for it has arrived since the last restart" (
+  steps: List<Step>,
+) {
+  var cluster = Cluster(3, top_size: 2), confirmed = Set<(Size, Size, Size)>()
+  for step in steps {
+    if step is :restart(region) { confirmed.retain(((home, _, _)) => home != region) }
+    cluster.take_step(step)
+    for from in 0..3 {
+      for to in 0..3 {
+        if from == to { continue }
+        sent = cluster.send_offer(from, to) else continue
+        :offer(offer) = sent.body else panic("send_offer sends offers")
+        expect not offer.scores.any(score => confirmed.has((from, to, score.serial)))
+
+        reply = cluster.deliver(cluster.in_flight.size - 1) else panic("an offer is answered")
+        :receipt(receipt) = reply.body else panic("the answer is a receipt")
+        expect cluster.deliver(cluster.in_flight.size - 1) is none
+        for serial in receipt.serials { confirmed.add((from, to, serial)) }
+        expect offer.scores.all(score => confirmed.has((from, to, score.serial)))
+      }
+    }
+  }
+}
