@@ -2,6 +2,7 @@
 // and links can go down. The same seed gives the same run.
 import random
 import ./cluster { Cluster, Message }
+import ./outages { Outages }
 import ./scores { Player, Removal, Score, TopSize }
 import ./traffic { Traffic }
 
@@ -20,8 +21,7 @@ pub type Simulation {
   pub readonly traffic: Traffic = Traffic.new(),
   pub readonly rounds: Int = 0,
   pub readonly restarts: Int = 0,
-  stopped: Set<Size> = Set(),
-  cut_links: Set<(Size, Size)> = Set(),
+  pub readonly outages: Outages = Outages.new(),
   rng: random.Rng,
 }
 
@@ -29,7 +29,7 @@ pub fn Simulation.new(region_count: RegionCount, top_size: TopSize, seed: Int) -
   Simulation { cluster: Cluster(region_count, top_size), rng: random.new(seed) }
 }
 
-pub fn Simulation.is_running(self, region: Size) -> Bool { not @stopped.has(region) }
+pub fn Simulation.is_running(self, region: Size) -> Bool { @outages.is_running(region) }
 
 pub fn Simulation.record(edit self, region: Size, player: Player, points: Int, time: Int) -> Score {
   require @is_running(region)
@@ -43,20 +43,18 @@ pub fn Simulation.remove(edit self, region: Size, removal: Removal) {
   @cluster.remove(region, removal)
 }
 
-pub fn Simulation.stop(edit self, region: Size) { @stopped.add(region) }
+pub fn Simulation.stop(edit self, region: Size) { @outages.stop(region) }
 
 // Starts a region from its disk, whether it was stopped or running.
 pub fn Simulation.restart(edit self, region: Size) {
-  @stopped.swap_remove(region)
+  @outages.start(region)
   @cluster.restart(region)
   @restarts += 1
 }
 
-pub fn Simulation.cut(edit self, a: Size, b: Size) { @cut_links.add(link(a, b)) }
+pub fn Simulation.cut(edit self, a: Size, b: Size) { @outages.cut(a, b) }
 
-pub fn Simulation.mend(edit self, a: Size, b: Size) { @cut_links.swap_remove(link(a, b)) }
-
-fn link(a: Size, b: Size) -> (Size, Size) { (min(a, b), max(a, b)) }
+pub fn Simulation.mend(edit self, a: Size, b: Size) { @outages.mend(a, b) }
 
 // Each running region makes its offers, and the network does what it will with every message.
 pub fn Simulation.run_round(edit self) {
@@ -88,7 +86,7 @@ fn Simulation.send_offers(edit self, from: Size) {
 // Delivers or loses a message, and returns true if it's going to arrive again.
 fn Simulation.transmit(edit self, index: Size) -> Bool {
   Message { from, to, .. } = @cluster.in_flight[index]
-  if not @can_reach(from, to) or @happens(@faults.loss) {
+  if not @outages.can_reach(from, to) or @happens(@faults.loss) {
     @traffic.note_lost()
     return false
   }
@@ -99,15 +97,10 @@ fn Simulation.transmit(edit self, index: Size) -> Bool {
 
 fn Simulation.happens(edit self, chance: Percent) -> Bool { @rng.below(100) < chance }
 
-// The sender needn't be running, since its messages can outlive it.
-fn Simulation.can_reach(self, from: Size, to: Size) -> Bool {
-  @is_running(to) and not @cut_links.has(link(from, to))
-}
-
 fn Simulation.can_make_progress(self) -> Bool {
   any from, sender in @cluster.regions {
     @is_running(from) and any to in 0..@cluster.regions.size {
-      to != from and @can_reach(from, to) and sender.offer_for(to) is not none
+      to != from and @outages.can_reach(from, to) and sender.offer_for(to) is not none
     }
   }
 }

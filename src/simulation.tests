@@ -42,6 +42,26 @@ test "a cut link carries nothing either way until it's mended" {
   expect simulation.tops().all(top => top == [first, second])
 }
 
+test "a message outlives its sender, but is lost at a stopped region or a cut link" {
+  (outage, arrives) = each(("sender", true), ("receiver", false), ("link", false))
+  var simulation = Simulation(2, top_size: 1, seed: 1)
+  simulation.faults = Faults { delay: 99 }
+  score = simulation.record(0, ann, 20, time: 0)
+  simulation.run_round()
+  expect simulation.cluster.in_flight.size == 1
+
+  match outage {
+    "sender" => simulation.stop(0)
+    "receiver" => simulation.stop(1)
+    else => simulation.cut(1, 0)
+  }
+
+  simulation.faults = Faults {}
+  simulation.run_round()
+  expect simulation.tops()[1].has(score) == arrives
+  expect simulation.cluster.in_flight.is_empty() and not simulation.cluster.is_settled()
+}
+
 test "each fault does what it's named for" {
   (faults, arrives, stays) = each(
     (Faults {}, true, false),
