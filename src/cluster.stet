@@ -72,6 +72,18 @@ pub spec fn Cluster.differs_only_in(self, id: Size, earlier: Cluster) -> Bool {
     and every other, region in @regions { other == id or identical(region, earlier.regions[other]) }
 }
 
+// True if nothing has happened since then but messages: no score, no removal and no restart.
+pub spec fn Cluster.continues(self, earlier: Cluster) -> Bool {
+  (@top_size, @regions.size) == (earlier.top_size, earlier.regions.size)
+    and @history == earlier.history
+    and every id, region in @regions {
+      region.follows(earlier.regions[id])
+        and region.keeps_receipts_of(earlier.regions[id])
+        and region.disk.scores == earlier.regions[id].disk.scores
+        and region.disk.removals == earlier.regions[id].disk.removals
+    }
+}
+
 spec fn is_at_home(fact: Fact, regions: [Region]) -> Bool {
   match fact {
     :score(score) => regions.get(score.region) is some(home) and home.has_recorded(score)
@@ -185,7 +197,18 @@ pub fn Cluster.deliver(edit self, index: Size) -> Message? {
   }
 
   claim @in_flight == if result is some(reply) { old @in_flight + [reply] } else { old @in_flight }
-  claim @history == old @history and @differs_only_in(sent.to, old self)
+  claim @continues(old self) and @differs_only_in(sent.to, old self)
+
+  // It only brings news of its sender.
+  claim every fact: Fact {
+    if @regions[sent.to].knows(fact) {
+      receiver.knows(fact) or @regions[sent.from].is_source_of(fact)
+    }
+  }
+
+  claim every peer, confirmed in @regions[sent.to].confirmed {
+    peer == sent.from or identical(confirmed, receiver.confirmed[peer])
+  }
 
   message = @in_flight[index]
   match message.body {

@@ -72,6 +72,11 @@ pub spec fn Region.has_recorded(self, score: Score) -> Bool {
   @disk.scores.get(score.serial) == score
 }
 
+// True if the score was recorded here, or the removal was decided here.
+pub spec fn Region.is_source_of(self, fact: Fact) -> Bool {
+  is_among(fact, @disk.removals, @disk.scores)
+}
+
 pub spec fn Region.top_list(self) -> [Score] { @board.top_list(@top_size) }
 
 // True if this could be the same region at a later time.

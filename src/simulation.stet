@@ -3,7 +3,7 @@
 import random
 import ./cluster { Cluster, Message }
 import ./outages { Outages }
-import ./scores { Player, Removal, Score, TopSize }
+import ./scores { Fact, Player, Removal, Score, TopSize }
 import ./traffic { Traffic }
 
 // Every round has a message for each pair of regions, so their number needs a bound.
@@ -24,8 +24,58 @@ pub type Simulation {
   pub readonly outages: Outages = Outages.new(),
   rng: random.Rng,
 }
+  // The history holds the scores and removals that it was given, and nothing else changes it.
+  claim every method except [record, remove] { @cluster.history == old @cluster.history }
+  claim every method except [stop, restart, cut, mend] { identical(@outages, old @outages) }
+  claim every method { leaves_stopped_regions(@outages, old @cluster, @cluster) }
+  claim every method except [record, remove, restart] { respects(@outages, old @cluster, @cluster) }
+
+// Nothing happens to a region while it's stopped.
+spec fn leaves_stopped_regions(outages: Outages, earlier: Cluster, now: Cluster) -> Bool {
+  now.regions.size == earlier.regions.size and every id, region in now.regions {
+    if outages.is_stopped(id) { identical(region, earlier.regions[id]) }
+  }
+}
+
+// Only messages have passed, and none that an outage rules out.
+spec fn respects(outages: Outages, earlier: Cluster, now: Cluster) -> Bool {
+  now.continues(earlier)
+    and leaves_stopped_regions(outages, earlier, now)
+    and stopped_regions_are_silent(outages, earlier, now)
+    and no_fact_crosses_a_cut(outages, earlier, now)
+    and no_receipt_crosses_a_cut(outages, earlier, now)
+}
+
+spec fn stopped_regions_are_silent(outages: Outages, earlier: Cluster, now: Cluster) -> Bool {
+  every message in now.in_flight {
+    earlier.in_flight.has(message) or not outages.is_stopped(message.from)
+  }
+}
+
+spec fn no_fact_crosses_a_cut(outages: Outages, earlier: Cluster, now: Cluster) -> Bool {
+  now.regions.size == earlier.regions.size and every id, region in now.regions {
+    every fact: Fact {
+      if region.knows(fact) and not earlier.regions[id].knows(fact) {
+        any peer, source in earlier.regions {
+          source.is_source_of(fact) and not outages.is_cut(peer, id)
+        }
+      }
+    }
+  }
+}
+
+spec fn no_receipt_crosses_a_cut(outages: Outages, earlier: Cluster, now: Cluster) -> Bool {
+  now.regions.size == earlier.regions.size and every id, region in now.regions {
+    every peer, confirmed in region.confirmed {
+      if outages.is_cut(peer, id) { identical(confirmed, earlier.regions[id].confirmed[peer]) }
+    }
+  }
+}
 
 pub fn Simulation.new(region_count: RegionCount, top_size: TopSize, seed: Int) -> Simulation {
+  claim result.cluster.regions.size == region_count and result.cluster.top_size == top_size
+  claim result.cluster.history.is_empty()
+
   Simulation { cluster: Cluster(region_count, top_size), rng: random.new(seed) }
 }
 
@@ -33,54 +83,91 @@ pub fn Simulation.is_running(self, region: Size) -> Bool { @outages.is_running(r
 
 pub fn Simulation.record(edit self, region: Size, player: Player, points: Int, time: Int) -> Score {
   require @is_running(region)
+  claim (result.region, result.player, result.points, result.time) == (region, player, points, time)
+  claim @cluster.history == old @cluster.history + [Fact.score(result)]
 
   @cluster.record(region, player, points, time)
 }
 
 pub fn Simulation.remove(edit self, region: Size, removal: Removal) {
   require @is_running(region)
+  claim @cluster.history == old @cluster.history + [Fact.removal(removal)]
+  claim @cluster.regions[region].knows(:removal(removal))
 
   @cluster.remove(region, removal)
 }
 
-pub fn Simulation.stop(edit self, region: Size) { @outages.stop(region) }
+pub fn Simulation.stop(edit self, region: Size) {
+  claim @outages.is_stopped(region)
+
+  @outages.stop(region)
+}
 
 // Starts a region from its disk, whether it was stopped or running.
 pub fn Simulation.restart(edit self, region: Size) {
+  claim not @outages.is_stopped(region) and @cluster.regions[region].has_no_receipts()
+
   @outages.start(region)
   @cluster.restart(region)
   @restarts += 1
 }
 
-pub fn Simulation.cut(edit self, a: Size, b: Size) { @outages.cut(a, b) }
+pub fn Simulation.cut(edit self, a: Size, b: Size) {
+  claim @outages.is_cut(a, b)
 
-pub fn Simulation.mend(edit self, a: Size, b: Size) { @outages.mend(a, b) }
+  @outages.cut(a, b)
+}
+
+pub fn Simulation.mend(edit self, a: Size, b: Size) {
+  claim not @outages.is_cut(a, b)
+
+  @outages.mend(a, b)
+}
 
 // Each running region makes its offers, and the network does what it will with every message.
 pub fn Simulation.run_round(edit self) {
   @rounds += 1
-  for from in 0..@cluster.regions.size {
-    if @is_running(from) { @send_offers(from) }
-  }
-
-  // The messages before `at` stay in flight for the next round. Receipts join those after it.
-  var at = 0
-  while at < @cluster.in_flight.size {
-    if @happens(@faults.delay) or @transmit(at) { at += 1 } else { @cluster.drop(at) }
-  }
+  @send_all_offers()
+  @carry_messages()
 }
 
 // Runs rounds until the regions that can reach each other have nothing left to offer.
 pub fn Simulation.settle(edit self) {
-  while @can_make_progress() { @run_round() }
+  while @can_make_progress() {
+    invariant identical(@outages, old @outages) and respects(@outages, old @cluster, @cluster)
+
+    @run_round()
+  }
+}
+
+fn Simulation.send_all_offers(edit self) {
+  for from in 0..@cluster.regions.size {
+    invariant identical(@outages, old @outages) and respects(@outages, old @cluster, @cluster)
+
+    if @is_running(from) { @send_offers(from) }
+  }
 }
 
 fn Simulation.send_offers(edit self, from: Size) {
+  proved require not @outages.is_stopped(from)
+
   for to in 0..@cluster.regions.size {
+    invariant identical(@outages, old @outages) and respects(@outages, old @cluster, @cluster)
+
     if to != from and @cluster.send_offer(from, to) is some(message) { @traffic.note_sent(message) }
   }
 
   @traffic.note_offers_done(from, recorded: @cluster.regions[from].disk.scores.size)
+}
+
+fn Simulation.carry_messages(edit self) {
+  // The messages before `at` stay in flight for the next round. Receipts join those after it.
+  var at = 0
+  while at < @cluster.in_flight.size {
+    invariant identical(@outages, old @outages) and respects(@outages, old @cluster, @cluster)
+
+    if @happens(@faults.delay) or @transmit(at) { at += 1 } else { @cluster.drop(at) }
+  }
 }
 
 // Delivers or loses a message, and returns true if it's going to arrive again.
