@@ -6,7 +6,7 @@ import ./region { Offer, Receipt, Region }
 import ./rules { accounts_for, beats, is_in_order, is_top_list, is_valid }
 import ./scores { Fact, Player, Removal, Score, TopSize }
 
-part proofs/agreement
+part proofs/agreement, proofs/settling
 
 pub type Body = offer(Offer) | receipt(Receipt)
 pub data Message { from: Size, to: Size, body: Body }
@@ -246,7 +246,7 @@ pub fn Cluster.is_settled(self) -> Bool {
   }
 }
 
-spec fn Cluster.has_settled(self) -> Bool {
+pub spec fn Cluster.has_settled(self) -> Bool {
   every from, sender in @regions {
     every to in 0..@regions.size { from == to or sender.is_done_with(to) }
   }
@@ -261,5 +261,48 @@ pub proof fn Cluster.agrees_once_settled(self) {
     @regions[id].top_list() == reference.top_list(@history, @top_size)
   } by {
     @shows_true_list(reference.top_list(@history, @top_size), id)
+  }
+}
+
+pub spec fn Cluster.has_spread_removals(self) -> Bool {
+  every from, sender in @regions {
+    every to, confirmed in sender.confirmed {
+      from == to or confirmed.removal_count == sender.disk.removals.size
+    }
+  }
+}
+
+// The most complete exchanges that it can still take to settle.
+pub spec fn Cluster.exchanges_left(self) -> Int {
+  if @has_settled() { 0 } else if @has_spread_removals() { 1 } else { 2 }
+}
+
+// True after a complete exchange: all that any region had to offer then has been confirmed.
+pub spec fn Cluster.has_exchanged_since(self, earlier: Cluster) -> Bool {
+  @regions.size == earlier.regions.size and every from, sender in earlier.regions {
+    every to, confirmed in @regions[from].confirmed {
+      from == to or sender.is_satisfied_by(confirmed)
+    }
+  }
+}
+
+// No message, however late or often it arrives, undoes any progress, and each complete exchange
+// makes some.
+pub proof fn Cluster.nears_settling(self, earlier: Cluster) {
+  require @continues(earlier)
+  claim @exchanges_left() <= earlier.exchanges_left()
+  claim if @has_exchanged_since(earlier) {
+    @exchanges_left() <= max(earlier.exchanges_left() - 1, 0)
+  }
+
+  if earlier.has_spread_removals() {
+    prove @has_spread_removals()
+    prove every id in 0..@regions.size {
+      every score in @regions[id].top_list() {
+        if score.region == id { earlier.regions[id].top_list().has(score) }
+      }
+    } by {
+      @lists_nothing_new(earlier, id, score)
+    }
   }
 }

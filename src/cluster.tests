@@ -1,22 +1,25 @@
 import ./reference
 import ./samples { ann, bob, cy }
 
-// Runs exchanges on a perfect network, and empties it. One pass spreads the removals and the next
-// spreads the scores that they release, so two are always enough.
-fn Cluster.settle(edit self) {
-  for _ in 0..2 {
-    for from in 0..@regions.size {
-      for to in 0..@regions.size {
-        if from != to { _ = @send_offer(from, to) }
-      }
-    }
-
-    while not @in_flight.is_empty() {
-      _ = @deliver(0)
-      @drop(0)
+// Runs one exchange on a perfect network, and empties it.
+fn Cluster.exchange(edit self) {
+  for from in 0..@regions.size {
+    for to in 0..@regions.size {
+      if from != to { _ = @send_offer(from, to) }
     }
   }
 
+  while not @in_flight.is_empty() {
+    _ = @deliver(0)
+    @drop(0)
+  }
+}
+
+// One exchange spreads the removals and the next spreads the scores that they release, so two are
+// always enough.
+fn Cluster.settle(edit self) {
+  @exchange()
+  @exchange()
   expect @is_settled()
 }
 
@@ -74,6 +77,18 @@ fn Cluster.take_step(edit self, step: Step) {
     :drop(pick) => if not @in_flight.is_empty() { @drop(pick % @in_flight.size) }
     :settle => @settle()
   }
+}
+
+test "it can take two exchanges to settle" {
+  var cluster = Cluster(2, top_size: 1)
+  cheat = cluster.record(0, ann, 99, time: 0)
+  hidden = cluster.record(0, bob, 10, time: 1)
+  cluster.settle()
+  cluster.remove(1, :disqualify(cheat))
+  cluster.exchange()
+  expect not cluster.is_settled()
+  cluster.exchange()
+  expect cluster.is_settled() and cluster.all_show([hidden])
 }
 
 test "whenever exchanges have settled, every list is the reference's" (

@@ -113,8 +113,11 @@ pub spec fn Region.should_offer(self, peer: Size, offer: Offer) -> Bool {
 // True if the peer has confirmed all this region's removals, and all its scores that are on its
 // list.
 pub spec fn Region.is_done_with(self, peer: Size) -> Bool {
-  @confirmed.get(peer) is some(confirmed)
-    and confirmed.removal_count == @disk.removals.size
+  @confirmed.get(peer) is some(confirmed) and @is_satisfied_by(confirmed)
+}
+
+pub spec fn Region.is_satisfied_by(self, confirmed: Confirmed) -> Bool {
+  confirmed.removal_count == @disk.removals.size
     and every score in @top_list() { score.region != @id or confirmed.serials.has(score.serial) }
 }
 

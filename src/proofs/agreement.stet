@@ -76,7 +76,7 @@ proof fn Cluster.judges_rightly(self, id: Size, score: Score) {
 }
 
 proof fn Cluster.has_heard_of(self, id: Size, removal: Removal) {
-  require @has_settled(), id < @regions.size
+  require @has_spread_removals(), id < @regions.size
   claim @regions[id].knows(:removal(removal)) == @history.has(:removal(removal))
 }
 

@@ -1,0 +1,47 @@
+// Why two complete exchanges are enough to settle.
+//
+// The first spreads every removal. After that a region only learns scores, which can push its own
+// off its list but never lift one onto it. So the second exchange leaves it nothing more to offer.
+part of cluster
+
+// Once the removals have spread, none of a region's own scores joins its list.
+proof fn Cluster.lists_nothing_new(self, earlier: Cluster, id: Size, score: Score) {
+  require @continues(earlier), earlier.has_spread_removals(), id < @regions.size
+  require score.region == id, @regions[id].top_list().has(score)
+  claim earlier.regions[id].top_list().has(score)
+
+  then = earlier.regions[id]
+  now = @regions[id]
+  then.is_right()
+  now.is_right()
+  prove @has_spread_removals()
+  prove every removal: Removal {
+    then.knows(:removal(removal)) == now.knows(:removal(removal))
+  } by {
+    earlier.has_heard_of(id, removal)
+    @has_heard_of(id, removal)
+  }
+
+  prove then.knows(:score(score))
+  prove every entry in then.top_list() { is_valid(entry, now.facts()) }
+  prove is_valid(score, then.facts())
+  if now.top_list().find(score) is some(at) {
+    was_listed(then.top_list(), now.top_list(), @top_size, at)
+  }
+}
+
+// If a later list accounts for all of an earlier one, then a score on it can't have been left off
+// the earlier one for being too low.
+proof fn was_listed(earlier: [Score], later: [Score], size: Int, at: Int) {
+  require is_in_order(earlier), is_in_order(later), 0 <= at < later.size <= size
+  require accounts_for(earlier, size, later[at])
+  require every entry in earlier { accounts_for(later, size, entry) }
+  claim earlier.has(later[at])
+
+  // Otherwise more players would have beaten it than there are places above it.
+  if earlier.size == size and earlier.all(entry => beats(entry, later[at])) {
+    above = later[..at].map(entry => entry.player)
+    prove every entry in earlier { above.has(entry.player) }
+    pigeonhole(earlier, entry => entry.player, above)
+  }
+}
