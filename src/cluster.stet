@@ -234,6 +234,8 @@ pub fn Cluster.drop(edit self, index: Size) {
     message == (old @in_flight)[if at == index { @in_flight.size } else { at }]
   }
 
+  claim every at, message in old @in_flight { at == index or @in_flight.has(message) }
+
   _ = @in_flight.swap_remove(index)
 }
 

@@ -6,6 +6,8 @@ import ./outages { Outages }
 import ./scores { Fact, Player, Removal, Score, TopSize }
 import ./traffic { Traffic }
 
+part proofs/delivery
+
 // Every round has a message for each pair of regions, so their number needs a bound.
 pub type RegionCount = Int where 1 <= it <= 1000
 
@@ -72,6 +74,23 @@ spec fn no_receipt_crosses_a_cut(outages: Outages, earlier: Cluster, now: Cluste
   }
 }
 
+pub spec fn Simulation.all_are_running(self) -> Bool {
+  every region in 0..@cluster.regions.size { not @outages.is_stopped(region) }
+}
+
+pub spec fn Simulation.is_all_up(self) -> Bool {
+  @all_are_running() and every a in 0..@cluster.regions.size {
+    every b in 0..@cluster.regions.size { not @outages.is_cut(a, b) }
+  }
+}
+
+spec fn Simulation.is_perfect(self) -> Bool { @is_all_up() and @faults == Faults {} }
+
+// True if no message has been lost since then, and none is still in flight.
+spec fn Simulation.is_clean_since(self, earlier: Simulation) -> Bool {
+  @traffic.lost == earlier.traffic.lost and @cluster.in_flight.is_empty()
+}
+
 pub fn Simulation.new(region_count: RegionCount, top_size: TopSize, seed: Int) -> Simulation {
   claim result.cluster.regions.size == region_count and result.cluster.top_size == top_size
   claim result.cluster.history.is_empty()
@@ -126,23 +145,58 @@ pub fn Simulation.mend(edit self, a: Size, b: Size) {
 
 // Each running region makes its offers, and the network does what it will with every message.
 pub fn Simulation.run_round(edit self) {
+  spec left = (old @cluster).exchanges_left()
+
+  // No fault undoes any progress, and a round that happens to escape them all makes some.
+  claim @cluster.exchanges_left() <= left
+  claim if @all_are_running() and @is_clean_since(old self) {
+    @cluster.exchanges_left() <= max(left - 1, 0)
+  }
+
+  // The network has no faults but those that it was given.
+  claim if @is_perfect() { @is_clean_since(old self) }
+  claim @rounds == old @rounds + 1
+
+  spec start = @cluster
   @rounds += 1
   @send_all_offers()
+  spec posted = @cluster
   @carry_messages()
+  proof @cluster.nears_settling(start)
+  prove if @all_are_running() and @is_clean_since(old self) {
+    @cluster.has_exchanged_since(start)
+  } by {
+    completes_exchange(start, posted, @cluster)
+  }
 }
 
 // Runs rounds until the regions that can reach each other have nothing left to offer.
 pub fn Simulation.settle(edit self) {
+  claim if @is_all_up() { @cluster.has_settled() }
+
+  // On a perfect network it never starts a third round, whatever went wrong before.
+  claim before Simulation.run_round(now) {
+    if (old self).is_perfect() { now.rounds < old @rounds + 2 }
+  }
+
   while @can_make_progress() {
     invariant identical(@outages, old @outages) and respects(@outages, old @cluster, @cluster)
+    invariant if (old self).is_perfect() { @rounds + @cluster.exchanges_left() <= old @rounds + 2 }
 
     @run_round()
   }
 }
 
 fn Simulation.send_all_offers(edit self) {
+  claim only_adds_messages(old @cluster, @cluster) and @traffic.lost == old @traffic.lost
+  claim every from in 0..@cluster.regions.size {
+    @outages.is_stopped(from) or has_offered_to_all(@cluster, from)
+  }
+
   for from in 0..@cluster.regions.size {
     invariant identical(@outages, old @outages) and respects(@outages, old @cluster, @cluster)
+    invariant only_adds_messages(old @cluster, @cluster) and @traffic.lost == old @traffic.lost
+    invariant every id in 0..from { @outages.is_stopped(id) or has_offered_to_all(@cluster, id) }
 
     if @is_running(from) { @send_offers(from) }
   }
@@ -150,9 +204,13 @@ fn Simulation.send_all_offers(edit self) {
 
 fn Simulation.send_offers(edit self, from: Size) {
   proved require not @outages.is_stopped(from)
+  claim only_adds_messages(old @cluster, @cluster) and @traffic.lost == old @traffic.lost
+  claim has_offered_to_all(@cluster, from)
 
   for to in 0..@cluster.regions.size {
     invariant identical(@outages, old @outages) and respects(@outages, old @cluster, @cluster)
+    invariant only_adds_messages(old @cluster, @cluster) and @traffic.lost == old @traffic.lost
+    invariant every peer in 0..to { has_offered(@cluster, from, peer) }
 
     if to != from and @cluster.send_offer(from, to) is some(message) { @traffic.note_sent(message) }
   }
@@ -161,17 +219,38 @@ fn Simulation.send_offers(edit self, from: Size) {
 }
 
 fn Simulation.carry_messages(edit self) {
+  claim if @traffic.lost == old @traffic.lost { loses_no_offer(old @cluster, @cluster) }
+  claim if @is_perfect() { @is_clean_since(old self) }
+
   // The messages before `at` stay in flight for the next round. Receipts join those after it.
   var at = 0
   while at < @cluster.in_flight.size {
     invariant identical(@outages, old @outages) and respects(@outages, old @cluster, @cluster)
+    invariant @traffic.lost >= old @traffic.lost
+    invariant if @traffic.lost == old @traffic.lost { loses_no_offer(old @cluster, @cluster) }
+    invariant if (old self).is_perfect() { at == 0 and @traffic.lost == old @traffic.lost }
 
-    if @happens(@faults.delay) or @transmit(at) { at += 1 } else { @cluster.drop(at) }
+    spec waiting = @cluster
+    stays = @happens(@faults.delay) or @transmit(at)
+    spec carried = @cluster
+    if stays { at += 1 } else { @cluster.drop(at) }
+    prove if @traffic.lost == old @traffic.lost { loses_no_offer(old @cluster, @cluster) } by {
+      delivering_loses_nothing(old @cluster, waiting, carried)
+      if not stays {
+        dropping_loses_nothing(old @cluster, carried, @cluster, waiting.in_flight[at])
+      }
+    }
   }
 }
 
 // Delivers or loses a message, and returns true if it's going to arrive again.
 fn Simulation.transmit(edit self, index: Size) -> Bool {
+  require index < @cluster.in_flight.size
+  claim (old @cluster.in_flight).is_prefix_of(@cluster.in_flight)
+  claim @traffic.lost == old @traffic.lost + 1
+    or (@traffic.lost == old @traffic.lost and has_acted_on(@cluster, @cluster.in_flight[index]))
+  claim if @is_perfect() { @traffic.lost == old @traffic.lost and not result }
+
   Message { from, to, .. } = @cluster.in_flight[index]
   if not @outages.can_reach(from, to) or @happens(@faults.loss) {
     @traffic.note_lost()
@@ -185,6 +264,8 @@ fn Simulation.transmit(edit self, index: Size) -> Bool {
 fn Simulation.happens(edit self, chance: Percent) -> Bool { @rng.below(100) < chance }
 
 fn Simulation.can_make_progress(self) -> Bool {
+  claim if @is_all_up() { result == not @cluster.has_settled() }
+
   any from, sender in @cluster.regions {
     @is_running(from) and any to in 0..@cluster.regions.size {
       to != from and @outages.can_reach(from, to) and sender.offer_for(to) is not none

@@ -77,3 +77,53 @@ test "each fault does what it's named for" {
   expect simulation.tops()[1].has(score) == arrives
   expect simulation.cluster.in_flight.any(message => message.from == 0) == stays
 }
+
+type Few = Int where 0 <= it <= 2
+
+type Step =
+  | record(region: Few, player: Few, points: Few)
+  | disqualify(region: Few, pick: u8)
+  | remove_player(region: Few, player: Few)
+  | stop(Few)
+  | restart(Few)
+  | cut(Few, Few)
+  | mend(Few, Few)
+  | round(Faults)
+
+fn Simulation.take_step(edit self, step: Step) {
+  match step {
+    :record(region, player, points) => if @is_running(region) {
+      _ = @record(region, Player(player), points, time: 0)
+    }
+    :disqualify(region, pick) => if @is_running(region)
+        and @cluster.history.get(pick % max(@cluster.history.size, 1)) is some(:score(hit)) {
+      @remove(region, :disqualify(hit))
+    }
+    :remove_player(region, player) => if @is_running(region) {
+      @remove(region, :remove_player(Player(player)))
+    }
+    :stop(region) => @stop(region)
+    :restart(region) => @restart(region)
+    :cut(a, b) => @cut(a, b)
+    :mend(a, b) => @mend(a, b)
+    :round(faults) => {
+      @faults = faults
+      @run_round()
+    }
+  }
+}
+
+test "without faults, two rounds do all that can be done, whatever is down" (
+  steps: List<Step>,
+  size: Few,
+  seed: Int,
+) {
+  var simulation = Simulation(3, top_size: size + 1, seed: seed)
+  for step in steps {
+    simulation.take_step(step)
+    var calm = copy simulation
+    calm.take_step(:round(Faults {}))
+    calm.take_step(:round(Faults {}))
+    expect not calm.can_make_progress() and calm.cluster.in_flight.is_empty()
+  }
+}
