@@ -156,6 +156,7 @@ pub fn Simulation.run_round(edit self) {
   // The network has no faults but those that it was given.
   claim if @is_perfect() { @is_clean_since(old self) }
   claim @rounds == old @rounds + 1
+  claim terminates
 
   spec start = @cluster
   @rounds += 1
@@ -229,11 +230,19 @@ fn Simulation.carry_messages(edit self) {
     invariant @traffic.lost >= old @traffic.lost
     invariant if @traffic.lost == old @traffic.lost { loses_no_offer(old @cluster, @cluster) }
     invariant if (old self).is_perfect() { at == 0 and @traffic.lost == old @traffic.lost }
+    decreases work_left(@cluster.in_flight[at..])
 
     spec waiting = @cluster
     stays = @happens(@faults.delay) or @transmit(at)
     spec carried = @cluster
-    if stays { at += 1 } else { @cluster.drop(at) }
+    proof nears_the_end(waiting.in_flight, carried.in_flight, at)
+    if stays {
+      at += 1
+    } else {
+      @cluster.drop(at)
+      proof dropping_leaves_the_rest(carried.in_flight, @cluster.in_flight, at)
+    }
+
     prove if @traffic.lost == old @traffic.lost { loses_no_offer(old @cluster, @cluster) } by {
       delivering_loses_nothing(old @cluster, waiting, carried)
       if not stays {
@@ -246,7 +255,7 @@ fn Simulation.carry_messages(edit self) {
 // Delivers or loses a message, and returns true if it's going to arrive again.
 fn Simulation.transmit(edit self, index: Size) -> Bool {
   require index < @cluster.in_flight.size
-  claim (old @cluster.in_flight).is_prefix_of(@cluster.in_flight)
+  claim adds_at_most_a_receipt(old @cluster.in_flight, @cluster.in_flight, index)
   claim @traffic.lost == old @traffic.lost + 1
     or (@traffic.lost == old @traffic.lost and has_acted_on(@cluster, @cluster.in_flight[index]))
   claim if @is_perfect() { @traffic.lost == old @traffic.lost and not result }

@@ -50,6 +50,41 @@ spec fn loses_no_offer(earlier: Cluster, now: Cluster) -> Bool {
   every sent in earlier.in_flight { is_accounted_for(now, sent) }
 }
 
+spec fn adds_at_most_a_receipt(earlier: [Message], now: [Message], index: Int) -> Bool {
+  now == earlier
+    or (earlier.get(index)?.body is some(:offer(_))
+      and now.last() is some(reply)
+      and reply.body is :receipt(_)
+      and now == earlier + [reply])
+}
+
+// A round ends, since an offer leads to one receipt, and a receipt leads to nothing.
+spec fn work_left(messages: [Message]) -> Int {
+  claim result >= 0
+
+  messages.sum(message => if message.body is :offer(_) { 2 } else { 1 })
+}
+
+proof fn nears_the_end(earlier: [Message], now: [Message], at: Int) {
+  require 0 <= at < earlier.size, adds_at_most_a_receipt(earlier, now, at)
+  claim work_left(now[at + 1..]) < work_left(earlier[at..])
+}
+
+proof fn dropping_leaves_the_rest(earlier: [Message], now: [Message], at: Int) {
+  require 0 <= at < earlier.size, now.size == earlier.size - 1
+  require every i, message in now {
+    message == earlier[if i == at { now.size } else { i }]
+  }
+
+  claim work_left(now[at..]) == work_left(earlier[at + 1..])
+
+  if at < now.size {
+    between = earlier[at + 1..now.size]
+    prove now[at..] == [earlier[now.size]] + between
+    prove earlier[at + 1..] == between + [earlier[now.size]]
+  }
+}
+
 proof fn delivering_loses_nothing(start: Cluster, earlier: Cluster, now: Cluster) {
   require loses_no_offer(start, earlier)
   require now.continues(earlier), earlier.in_flight.is_prefix_of(now.in_flight)
