@@ -256,7 +256,7 @@ pub spec fn Cluster.has_settled(self) -> Bool {
 
 // Once exchanges settle, every region shows exactly the top list of all the valid scores.
 pub proof fn Cluster.agrees_once_settled(self) {
-  require @is_settled()
+  require @has_settled()
   claim every region in @regions { region.top() == reference.top_list(@history, @top_size) }
 
   prove every id in 0..@regions.size {

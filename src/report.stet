@@ -1,9 +1,31 @@
 // Describes a simulation for people to read.
 import unicode
+import ./cluster { Cluster }
 import ./reference
+import ./rules { is_top_list }
 import ./scores { Player, Score }
 import ./simulation { Simulation }
 import ./traffic
+
+data Standings { tops: List<List<Score>>, expected: List<Score>, differing: Int }
+
+fn standings_of(cluster: Cluster) -> Standings {
+  claim is_top_list(result.expected, cluster.top_size, cluster.history)
+  claim result.tops.size == cluster.regions.size
+  claim every id, region in cluster.regions { result.tops[id] == region.top_list() }
+  claim (result.differing == 0) == every top in result.tops { top == result.expected }
+  claim if cluster.has_settled() { result.differing == 0 }
+
+  expected = reference.top_list(cluster.history, cluster.top_size)
+  tops = cluster.regions.map(region => region.top())
+  prove if cluster.has_settled() {
+    every top in tops { top == expected }
+  } by {
+    cluster.agrees_once_settled()
+  }
+
+  Standings { tops, expected, differing: tops.count(top => top != expected) }
+}
 
 // Every region's list, side by side with the one that all the valid scores give.
 pub fn leaderboards(
@@ -11,10 +33,7 @@ pub fn leaderboards(
   region_names: [Text],
   player_name: fn(Player) -> Text,
 ) -> Text {
-  cluster = simulation.cluster
-  expected = reference.top_list(cluster.history, cluster.top_size)
-  tops = cluster.regions.map(region => region.top())
-
+  Standings { tops, expected, differing } = standings_of(simulation.cluster)
   var headings: List<Text> = ["#"]
   for id, name in region_names {
     headings.push(if simulation.is_running(id) { name } else { "{name} (stopped)" })
@@ -34,7 +53,6 @@ pub fn leaderboards(
     rows.push(row)
   }
 
-  differing = tops.count(top => top != expected)
   unicode.format_table(rows, [:right]) + verdict(simulation, differing)
 }
 

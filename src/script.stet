@@ -1,6 +1,6 @@
 // Plays a written scenario, which has one instruction on each line. README.md lists them.
 import ./report
-import ./scores { Player, Score, TopSize }
+import ./scores { Fact, Player, Score, TopSize }
 import ./simulation { Percent, RegionCount, Simulation }
 
 pub data ScriptError { line_number: Int, message: Text }
@@ -16,6 +16,46 @@ type Stage {
   standing: Map<(Player, Int), Deque<Score>> = Map(),
   output: Text = "",
 }
+  claim every (player, points), scores in @standing {
+    every score in scores {
+      (score.player, score.points) == (player, points) and @history().has(:score(score))
+    }
+  }
+  // A name keeps its id.
+  claim every method {
+    identical(@regions, old @regions) and (old @players.keys()).is_prefix_of(@players.keys())
+  }
+
+spec fn Stage.history(self) -> [Fact] { @simulation.cluster.history }
+
+spec fn Line.gives_a_fact(self) -> Bool { @words is ["score" | "disqualify" | "remove", ..] }
+
+// True if the fact is the one that the line describes.
+spec fn Stage.means(self, line: Line, fact: Fact) -> Bool {
+  match (line.words, fact) {
+    (["score", region, player, points], :score(score)) => @is_named(score.player, player)
+      and parsed_int(points) == score.points
+      and @regions.keys().get(score.region) == region
+      and score.time == line.number
+    (["disqualify", _, player, points], :removal(:disqualify(score))) => @is_named(
+      score.player, player,
+    )
+      and parsed_int(points) == score.points
+      and @history().has(:score(score))
+    (["remove", _, player], :removal(:remove_player(removed))) => @is_named(removed, player)
+    else => false
+  }
+}
+
+spec fn Stage.is_named(self, player: Player, name: Str) -> Bool {
+  @players.keys().get(Int(player)) == name
+}
+
+// The history has one fact for each line that gives one, in the same order, and no others.
+spec fn Stage.has_played(self, instructions: [Line]) -> Bool {
+  given = instructions.filter(line => line.gives_a_fact())
+  given.size == @history().size and every i, line in given { @means(line, @history()[i]) }
+}
 
 // Returns what the scenario shows, followed by the final lists and the traffic.
 pub fn play(script: Str, seed: Int) -> Text {
@@ -28,13 +68,27 @@ pub fn play(script: Str, seed: Int) -> Text {
   end = Line { number: script.lines().size + 1, words: [] }
   regions = read_regions(lines.get(0) else end)
   top_size = read_top_size(lines.get(1) else end)
+  var stage = perform_all(regions, top_size, lines[2..], seed)
+  stage.show("At the end")
+  stage.output + report.traffic_saved(stage.simulation)
+}
+
+fn perform_all(
+  take regions: Set<Text>,
+  top_size: TopSize,
+  instructions: [Line],
+  seed: Int,
+) -> Stage {
+  claim if succeeds { result.has_played(instructions) }
+
   var stage = Stage { simulation: Simulation(regions.size, top_size, seed), regions }
-  for line in lines[2..] {
+  for at, line in instructions {
+    invariant stage.has_played(instructions[..at])
+
     stage.perform(line) catch Mistake(mistake) { fail line.error(mistake.message) }
   }
 
-  stage.show("At the end")
-  stage.output + report.traffic_saved(stage.simulation)
+  stage
 }
 
 // Only a word that begins with # starts a comment, since a player may be called ann#42.
@@ -65,6 +119,14 @@ fn read_top_size(line: Line) -> TopSize {
 }
 
 fn Stage.perform(edit self, line: Line) {
+  claim if succeeds and line.gives_a_fact() {
+    @history().last() is some(fact)
+      and @history() == (old self).history() + [fact]
+      and @means(line, fact)
+  }
+
+  claim if not line.gives_a_fact() { @history() == (old self).history() }
+
   match line.words {
     ["score", region, player, points] =>
       @record(@running_region(region), @player(player), read_points(points), time: line.number)
@@ -104,6 +166,8 @@ fn Stage.show(edit self, title: Str) {
 }
 
 fn Stage.player(edit self, name: Str) -> Player {
+  claim @is_named(result, name)
+
   @players.add(name)
   Player(@players.position(name) else panic("the name was just added"))
 }

@@ -36,8 +36,17 @@ type Season {
   back_at: Map<Size, Int> = Map(),  // The round in which each of the other regions restarts.
   latest: Score? = none,
 }
+  // Every outage is due to end.
+  claim every region: Size {
+    if @simulation.outages.is_stopped(region) { @back_at.has(region) }
+  }
+  claim every a: Size {
+    every b: Size { not @simulation.outages.is_cut(a, b) }
+  }
 
 pub fn run(plan: Plan) -> Simulation {
+  claim result.cluster.has_settled()
+
   var season = Season {
     plan,
     simulation: Simulation(plan.regions, plan.top, plan.seed),
@@ -107,7 +116,12 @@ fn Season.start_outage(edit self, round: Int) {
 }
 
 fn Season.end_outages(edit self, round: Int) {
-  for region in @back_at.filter((_, back_at) => back_at <= round).keys() {
+  claim every _, back_at in @back_at { back_at > round }
+
+  due = @back_at.filter((_, back_at) => back_at <= round).keys()
+  for at, region in due {
+    invariant every other, back_at in @back_at { back_at > round or due[at..].has(other) }
+
     @back_at.swap_remove(region)
     @simulation.restart(region)
     @running.push(region)
