@@ -63,3 +63,100 @@ test "a wrong instruction is reported with its line" {
   expect play("regions a b\ntop 1\nstop b\n{instruction}", seed: 1) fails error
     and error == ScriptError { line_number: 4, message }
 }
+
+// There are few values, so that ties, repeats and removals that hit are all common.
+type Place = a | b | c
+type Name = ann | bob | cy | dee
+type Few = Int where 0 <= it <= 2
+
+type Step =
+  | score(Place, Name, Few)
+  | disqualify(Place, pick: u8)
+  | remove(Place, Name)
+  | stop(Place)
+  | restart(Place)
+  | cut(Place, Place)
+  | mend(Place, Place)
+  | exchange
+  | settle
+
+// A scenario's text, and what README.md says that it means. It shares no code with the program.
+data Model {
+  lines: List<Text>,
+  scores: List<(Name, Int)> = [],  // Those that aren't disqualified, oldest first.
+  removed: Set<Name> = Set(),
+  stopped: Set<Place> = Set(),
+}
+
+fn Model.take_step(edit self, step: Step) {
+  if step is :score(place, _, _) | :disqualify(place, _) | :remove(place, _) | :stop(place)
+      and @stopped.has(place) {
+    return
+  }
+
+  match step {
+    :score(place, name, points) => {
+      @lines.push("score {place.name} {name.name} {points}")
+      @scores.push((name, points))
+    }
+    :disqualify(place, pick) => if not @scores.is_empty() {
+      (name, points) = @scores[pick % @scores.size]
+      @lines.push("disqualify {place.name} {name.name} {points}")
+      @scores.remove(@scores.find((name, points)) else panic("it was just picked"))
+    }
+    :remove(place, name) => {
+      @lines.push("remove {place.name} {name.name}")
+      @removed.add(name)
+    }
+    :stop(place) => {
+      @lines.push("stop {place.name}")
+      @stopped.add(place)
+    }
+    :restart(place) => {
+      @lines.push("restart {place.name}")
+      @stopped.swap_remove(place)
+    }
+    :cut(one, other) => @lines.push("cut {one.name} {other.name}")
+    :mend(one, other) => @lines.push("mend {one.name} {other.name}")
+    :exchange => @lines.push("exchange")
+    :settle => @lines.push("settle")
+  }
+}
+
+// The rows of a report in which the three regions and "all valid scores" agree.
+fn Model.rows(self, size: Int) -> List<Text> {
+  var rows = List<Text>(), passed = copy @removed
+  for (name, points) in @scores.sorted_by(((_, points)) => -points) {
+    if rows.size < size and passed.add(name) {
+      rows.push("{rows.size + 1}" + " {name.name} {points}".repeat(4))
+    }
+  }
+
+  rows
+}
+
+test "once everything is mended, a scenario prints the lists that a plain model gives" (
+  steps: List<Step>,
+  size: Few,
+  faults: (Few, Few, Few),
+  seed: Int,
+) {
+  var model = Model {
+    lines: [
+      "regions a b c",
+      "top {size + 1}",
+      "loss {30 * faults.0}",
+      "delay {30 * faults.1}",
+      "repeat {30 * faults.2}",
+    ],
+  }
+
+  for step in steps { model.take_step(step) }
+  for place in model.stopped.keys() { model.take_step(:restart(place)) }
+  output = play(model.lines.join("\n") + "\nmend a b\nmend b c\nmend c a\nsettle", seed)
+  printed = output.lines().map(line => line.words().list().join(" "))
+  rows = model.rows(size + 1)
+  expect printed[..2 + rows.size] == ["At the end:", "# a b c all valid scores"] + rows
+  expect printed[2 + rows.size].starts_with("Settled after")
+  expect output.contains("Scores: {model.lines.count(line => line.starts_with("score "))} recorded")
+}
