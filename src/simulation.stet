@@ -91,6 +91,10 @@ spec fn Simulation.is_clean_since(self, earlier: Simulation) -> Bool {
   @traffic.lost == earlier.traffic.lost and @cluster.in_flight.is_empty()
 }
 
+spec fn Simulation.is_silent_since(self, earlier: Simulation) -> Bool {
+  @traffic.sent == earlier.traffic.sent and @cluster.in_flight == earlier.cluster.in_flight
+}
+
 pub fn Simulation.new(region_count: RegionCount, top_size: TopSize, seed: Int) -> Simulation {
   claim result.cluster.regions.size == region_count and result.cluster.top_size == top_size
   claim result.cluster.history.is_empty()
@@ -155,6 +159,12 @@ pub fn Simulation.run_round(edit self) {
 
   // The network has no faults but those that it was given.
   claim if @is_perfect() { @is_clean_since(old self) }
+
+  // Once it has settled, and the last messages are gone, it sends nothing more.
+  claim if (old @cluster).has_settled() and (old @cluster.in_flight).is_empty() {
+    @is_silent_since(old self)
+  }
+
   claim @rounds == old @rounds + 1
   claim terminates
 
@@ -190,6 +200,7 @@ pub fn Simulation.settle(edit self) {
 
 fn Simulation.send_all_offers(edit self) {
   claim only_adds_messages(old @cluster, @cluster) and @traffic.lost == old @traffic.lost
+  claim if (old @cluster).has_settled() { @is_silent_since(old self) }
   claim every from in 0..@cluster.regions.size {
     @outages.is_stopped(from) or has_offered_to_all(@cluster, from)
   }
@@ -197,6 +208,7 @@ fn Simulation.send_all_offers(edit self) {
   for from in 0..@cluster.regions.size {
     invariant identical(@outages, old @outages) and respects(@outages, old @cluster, @cluster)
     invariant only_adds_messages(old @cluster, @cluster) and @traffic.lost == old @traffic.lost
+    invariant if (old @cluster).has_settled() { @is_silent_since(old self) }
     invariant every id in 0..from { @outages.is_stopped(id) or has_offered_to_all(@cluster, id) }
 
     if @is_running(from) { @send_offers(from) }
@@ -206,11 +218,13 @@ fn Simulation.send_all_offers(edit self) {
 fn Simulation.send_offers(edit self, from: Size) {
   proved require not @outages.is_stopped(from)
   claim only_adds_messages(old @cluster, @cluster) and @traffic.lost == old @traffic.lost
+  claim if (old @cluster).has_settled() { @is_silent_since(old self) }
   claim has_offered_to_all(@cluster, from)
 
   for to in 0..@cluster.regions.size {
     invariant identical(@outages, old @outages) and respects(@outages, old @cluster, @cluster)
     invariant only_adds_messages(old @cluster, @cluster) and @traffic.lost == old @traffic.lost
+    invariant if (old @cluster).has_settled() { @is_silent_since(old self) }
     invariant every peer in 0..to { has_offered(@cluster, from, peer) }
 
     if to != from and @cluster.send_offer(from, to) is some(message) { @traffic.note_sent(message) }
@@ -222,6 +236,7 @@ fn Simulation.send_offers(edit self, from: Size) {
 fn Simulation.carry_messages(edit self) {
   claim if @traffic.lost == old @traffic.lost { loses_no_offer(old @cluster, @cluster) }
   claim if @is_perfect() { @is_clean_since(old self) }
+  claim if (old @cluster.in_flight).is_empty() { @is_silent_since(old self) }
 
   // The messages before `at` stay in flight for the next round. Receipts join those after it.
   var at = 0
@@ -230,6 +245,7 @@ fn Simulation.carry_messages(edit self) {
     invariant @traffic.lost >= old @traffic.lost
     invariant if @traffic.lost == old @traffic.lost { loses_no_offer(old @cluster, @cluster) }
     invariant if (old self).is_perfect() { at == 0 and @traffic.lost == old @traffic.lost }
+    invariant if (old @cluster.in_flight).is_empty() { @is_silent_since(old self) }
     decreases work_left(@cluster.in_flight[at..])
 
     spec waiting = @cluster

@@ -1,4 +1,5 @@
 import ./samples { ann, bob, cy, score_of }
+import ./scores { Player }
 import ./simulation { Simulation }
 
 test "only a score that was passed over counts as released" {
@@ -28,6 +29,32 @@ test "a lost message and its resend both count" {
   traffic = simulation.traffic
   expect (traffic.sent.scores, traffic.messages, traffic.lost, traffic.released) == (2, 3, 1, 0)
   expect traffic.sent.bytes > 2 * one_offer > 0
+}
+
+type Few = Int where 0 <= it <= 2
+type Step = record(region: Few, player: Few, points: u8) | disqualify_leader(region: Few) | round
+
+test "on a perfect network, nothing is sent to a peer twice" (steps: List<Step>, size: Few) {
+  var simulation = Simulation(3, top_size: size + 1, seed: 1), removals = 0
+  for step in steps {
+    match step {
+      :record(region, player, points) =>
+        _ = simulation.record(region, Player(player), points, time: 0)
+      :disqualify_leader(region) => if simulation.cluster.regions[region].top().first()
+          is some(leader) {
+        simulation.remove(region, :disqualify(leader))
+        removals += 1
+      }
+      :round => simulation.run_round()
+    }
+  }
+
+  simulation.settle()
+  traffic = simulation.traffic
+  expect (traffic.sent.scores, traffic.sent.removals) == (2 * traffic.shared.size, 2 * removals)
+
+  simulation.run_round()
+  expect simulation.traffic.sent == traffic.sent
 }
 
 test "full replication sends each fact to each other region" {
