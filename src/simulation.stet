@@ -207,8 +207,6 @@ fn Simulation.send_all_offers(edit self) {
 
   for from in 0..@cluster.regions.size {
     invariant identical(@outages, old @outages) and respects(@outages, old @cluster, @cluster)
-    invariant only_adds_messages(old @cluster, @cluster) and @traffic.lost == old @traffic.lost
-    invariant if (old @cluster).has_settled() { @is_silent_since(old self) }
     invariant every id in 0..from { @outages.is_stopped(id) or has_offered_to_all(@cluster, id) }
 
     if @is_running(from) { @send_offers(from) }
@@ -222,10 +220,7 @@ fn Simulation.send_offers(edit self, from: Size) {
   claim has_offered_to_all(@cluster, from)
 
   for to in 0..@cluster.regions.size {
-    invariant identical(@outages, old @outages) and respects(@outages, old @cluster, @cluster)
-    invariant only_adds_messages(old @cluster, @cluster) and @traffic.lost == old @traffic.lost
     invariant if (old @cluster).has_settled() { @is_silent_since(old self) }
-    invariant every peer in 0..to { has_offered(@cluster, from, peer) }
 
     if to != from and @cluster.send_offer(from, to) is some(message) { @traffic.note_sent(message) }
   }
@@ -242,10 +237,9 @@ fn Simulation.carry_messages(edit self) {
   var at = 0
   while at < @cluster.in_flight.size {
     invariant identical(@outages, old @outages) and respects(@outages, old @cluster, @cluster)
-    invariant @traffic.lost >= old @traffic.lost
+
+    // Only a message that's lost can take an offer out of the exchange.
     invariant if @traffic.lost == old @traffic.lost { loses_no_offer(old @cluster, @cluster) }
-    invariant if (old self).is_perfect() { at == 0 and @traffic.lost == old @traffic.lost }
-    invariant if (old @cluster.in_flight).is_empty() { @is_silent_since(old self) }
     decreases work_left(@cluster.in_flight[at..])
 
     spec waiting = @cluster

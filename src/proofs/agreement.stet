@@ -55,6 +55,8 @@ proof fn Cluster.lists_what_it_knows(self, truth: [Score], id: Size, count: Int)
     shown = @regions[id].top_list()
     @lists_what_it_knows(truth, id, at)
     @regions[id].is_right()
+
+    // The region counts the true list's next score as valid, so its own next is at least as good.
     @judges_rightly(id, truth[at])
     next_is_no_worse(truth, shown, @top_size, at)
 

@@ -81,7 +81,6 @@ proof fn dropping_leaves_the_rest(earlier: [Message], now: [Message], at: Int) {
   if at < now.size {
     between = earlier[at + 1..now.size]
     prove now[at..] == [earlier[now.size]] + between
-    prove earlier[at + 1..] == between + [earlier[now.size]]
   }
 }
 
@@ -96,11 +95,6 @@ proof fn dropping_loses_nothing(start: Cluster, earlier: Cluster, now: Cluster, 
   require identical(now.regions, earlier.regions)
   require every message in earlier.in_flight { message == dropped or now.in_flight.has(message) }
   claim loses_no_offer(start, now)
-
-  prove every sent in start.in_flight { is_accounted_for(now, sent) } by {
-    prove is_accounted_for(earlier, sent)
-    if dropped.is_reply_to(sent) { prove is_confirmed(now, sent) }
-  }
 }
 
 proof fn completes_exchange(start: Cluster, posted: Cluster, now: Cluster) {

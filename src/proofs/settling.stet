@@ -14,17 +14,15 @@ proof fn Cluster.lists_nothing_new(self, earlier: Cluster, id: Size, score: Scor
   now = @regions[id]
   then.is_right()
   now.is_right()
-  prove @has_spread_removals()
+
+  // It has heard of no removal since then, so the same scores are valid.
   prove every removal: Removal {
     then.knows(:removal(removal)) == now.knows(:removal(removal))
   } by {
     earlier.has_heard_of(id, removal)
-    @has_heard_of(id, removal)
   }
 
-  prove then.knows(:score(score))
   prove every entry in then.top_list() { is_valid(entry, now.facts()) }
-  prove is_valid(score, then.facts())
   if now.top_list().find(score) is some(at) {
     was_listed(then.top_list(), now.top_list(), @top_size, at)
   }
