@@ -10,6 +10,14 @@ pub spec fn Outages.is_cut(self, a: Size, b: Size) -> Bool {
   @cut_links.has((a, b)) or @cut_links.has((b, a))
 }
 
+pub spec fn Outages.has_same_stops(self, other: Outages) -> Bool {
+  identical(@stopped, other.stopped)
+}
+
+pub spec fn Outages.has_same_cuts(self, other: Outages) -> Bool {
+  identical(@cut_links, other.cut_links)
+}
+
 pub fn Outages.new() -> Outages {
   claim every a: Size {
     not result.is_stopped(a) and every b: Size { not result.is_cut(a, b) }

@@ -28,7 +28,12 @@ pub type Simulation {
 }
   // The history holds the scores and removals that it was given, and nothing else changes it.
   claim every method except [record, remove] { @cluster.history == old @cluster.history }
-  claim every method except [stop, restart, cut, mend] { identical(@outages, old @outages) }
+  // An outage begins and ends only when it's told to.
+  claim every method except [stop, restart] { @outages.has_same_stops(old @outages) }
+  claim every method except [cut, mend] { @outages.has_same_cuts(old @outages) }
+  claim every method except [restart] {
+    every id, region in @cluster.regions { region.keeps_receipts_of((old @cluster).regions[id]) }
+  }
   claim every method { leaves_stopped_regions(@outages, old @cluster, @cluster) }
   claim every method except [record, remove, restart] { respects(@outages, old @cluster, @cluster) }
 
@@ -129,6 +134,7 @@ pub fn Simulation.stop(edit self, region: Size) {
 // Starts a region from its disk, whether it was stopped or running.
 pub fn Simulation.restart(edit self, region: Size) {
   claim not @outages.is_stopped(region) and @cluster.regions[region].has_no_receipts()
+  claim @cluster.differs_only_in(region, old @cluster)
 
   @outages.start(region)
   @cluster.restart(region)
