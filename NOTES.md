@@ -11,10 +11,16 @@
 3. A valid score is never thrown away, however low it is, and no restart loses one.
 4. Once a region has heard that a score is disqualified or a player is removed, it never shows that score or player again.
 5. A region sends a score only while that score is on its own top list.
+6. A region doesn't send a peer a score or a removal that the peer has confirmed, unless it has restarted since.
+7. Exchanges do settle, once every region is running and messages get through.
+8. A stopped region sends and hears nothing, and a cut link carries nothing either way.
+9. "All valid scores" counts every score and removal that the season or the scenario gave, and no others.
 
 ## Other rules
 - Any region may disqualify any score or remove any player, even one that it has never seen.
 - A region sends only its own scores and removals, and relays nothing. So exchanges settle only while every region is running and can reach every other.
 - A disqualification goes to every region and spells out its score, even one that was held back. Rule 5 is about scores that are sent to be listed.
+- Receipts aren't saved. After a restart, a region offers every peer its listed scores and all its removals again.
+- A message that's already in flight can arrive after its sender has stopped. It's lost if its receiver is stopped, or its link is cut, when it would arrive.
 - A region's disk only grows. It keeps removed scores too, though they never count again.
 - A random season never stops its last running region. That one restarts at once.

@@ -47,18 +47,38 @@ A region keeps every score that it records. It sends each peer its removals, and
 The exit code is 1 for a mistake in a scenario, 2 for a wrong option or unreadable input, and 3 if the output was lost.
 
 ## What's proved
-These hold for any number of regions, any list size, and any order of scores, removals, restarts and lost, late or repeated messages. They assume that disks survive and that messages aren't altered.
+These hold for any number of regions, any list size, and any order of scores, removals, restarts and lost, late or repeated messages. They assume that disks survive and that messages aren't altered, and they don't rule out a crash, as from running out of memory.
 
+**The lists**
 - Once no region has anything left to send, every region's list equals the one computed from all valid scores.
 - Even before that, a region's list is right for what that region knows: each player's best valid score, no player twice, and ties broken by one fixed order.
 - No region forgets a score or a removal, even in a restart.
 - A region never lists a score that it knows is disqualified, or a player that it knows is removed.
-- A region offers a score only while that score is on its list.
 
-src/rules.stet defines a right list. The claims are in src/region.stet and src/cluster.stet, and the argument for agreement is in src/proofs/agreement.stet.
+**What's sent**
+- An offer holds exactly the sender's own listed scores and removals that the peer hasn't confirmed. So a held-back score isn't sent, and nor is a confirmed one.
+- A delivered offer teaches its receiver all that it holds, and gets a receipt. A delivered receipt is remembered until that region restarts, after which it offers its listed scores and its removals again.
+- Once exchanges have settled and the last message is gone, a round sends nothing.
+
+**Settling**, counted from the last score, removal or restart
+- With every region running, exchanges have settled after two rounds in which no message is lost or left in flight. Those needn't be in a row, since no lost, late or repeated message undoes any progress.
+- With no faults and nothing down, every round is like that, so `settle` takes at most two. Every round comes to an end, whatever the faults.
+- If `simulate` finishes, its season has settled.
+
+**The simulated network**
+- A stopped region sends nothing, and nothing about it changes. What it sent before it stopped can still arrive.
+- No score, removal or receipt crosses a cut link, in either direction.
+- The list called "all valid scores" is the right one for every score and removal that the simulation was given, and for no others.
+- In a scenario, those are one for each `score`, `disqualify` and `remove` line, with that line's player and points. This starts from lines that are already split into words, and stops at the lists that the report is made from.
+
+src/rules.stet defines a right list. The claims are beside the code, mostly in src/region.stet, src/cluster.stet and src/simulation.stet, and the longer arguments are in src/proofs/.
 
 ## What's only tested
-- That exchanges do settle, once every region is running and connected.
-- The simulated faults, the random season, the reading of scenarios, the traffic figures and the printed report.
+- That `settle` finishes when faults are on, which depends on the random numbers, or while a region or a link is down.
+- That loss, delay and repeats happen when they're asked for. Their exact rates aren't tested.
+- Splitting a scenario into words, its error messages, and that its other instructions, such as `stop` and `cut`, act on what they name.
+- Which of a player's equal scores `disqualify` picks, and which region a `disqualify` or a `remove` starts from.
+- That a random season has as many scores, removals and restarts as were asked for.
+- The traffic figures, the printed report and the exit codes. Random scenarios compare the printed lists with a separate, plain model.
 
 Each report also checks, as it runs, that settled lists equal the one computed from all valid scores.
