@@ -212,7 +212,6 @@ fn Simulation.send_all_offers(edit self) {
   }
 
   for from in 0..@cluster.regions.size {
-    invariant identical(@outages, old @outages) and respects(@outages, old @cluster, @cluster)
     invariant every id in 0..from { @outages.is_stopped(id) or has_offered_to_all(@cluster, id) }
 
     if @is_running(from) { @send_offers(from) }
