@@ -37,6 +37,12 @@ test "a fault can be turned on" {
     .contains("Messages: 3 sent")
 }
 
+test "a message that has arrived isn't lost, whatever becomes of its repeat" {
+  fault = each("cut a b", "stop a\nstop b", "loss 99")
+  expect play("regions a b\ntop 1\nrepeat 99\nscore a ann 5\nexchange\n{fault}\nexchange", seed: 1)
+    .contains("Messages: 2 sent, 0 lost.")
+}
+
 test "a wrong heading is reported with its line" {
   (script, line_number, message) = each(
     ("", 1, "expected `regions` and from 1 to 1,000 names"),
