@@ -20,10 +20,18 @@ pub spec fn Message.is_reply_to(self, sent: Message) -> Bool {
     and receipt.answers(offer)
 }
 
+// A message that's in flight. If it has arrived already, what's left in flight is a repeat.
+pub data Packet { message: Message, has_arrived: Bool = false }
+
+// A count that only proofs keep, so it has no limit.
+pub spec data Tally { count: Int }
+
 pub type Cluster {
   pub readonly top_size: TopSize,
   pub readonly regions: List<Region>,
-  pub readonly in_flight: List<Message> = [],
+  pub readonly in_flight: List<Packet> = [],
+  // How many messages have arrived, once or more.
+  pub readonly arrived: ProofOnly<Tally> = proof_only(Tally { count: 0 }),
   // All that has happened anywhere. It's for judging the regions, and none of them sees it.
   pub readonly history: List<Fact> = [],
 }
@@ -47,7 +55,7 @@ pub type Cluster {
         and has_removals(@regions[peer], sender, confirmed.removal_count)
     }
   }
-  claim every message in @in_flight { is_truthful(message, @regions) }
+  claim every packet in @in_flight { is_truthful(packet.message, @regions) }
   // Whatever happens next, no region forgets anything.
   claim every method {
     (old @history).is_prefix_of(@history)
@@ -56,15 +64,22 @@ pub type Cluster {
   }
   // No offer goes out with a score that's off its sender's list, or that the peer has confirmed.
   claim every method {
-    every message in @in_flight {
-      if message.body is :offer(offer) and not (old @in_flight).has(message) {
-        @regions[message.from].should_offer(message.to, offer)
+    every packet in @in_flight {
+      if packet.message.body is :offer(offer) and not (old self).carries(packet.message) {
+        @regions[packet.message.from].should_offer(packet.message.to, offer)
       }
     }
   }
   claim every method except [restart] {
     every id, region in @regions { region.keeps_receipts_of((old @regions)[id]) }
   }
+
+pub spec fn Cluster.carries(self, message: Message) -> Bool {
+  @in_flight.any(packet => packet.message == message)
+}
+
+// How many messages are in flight and have yet to arrive.
+pub spec fn Cluster.on_their_way(self) -> Int { @in_flight.count(packet => not packet.has_arrived) }
 
 // True if no region but this one is any different.
 pub spec fn Cluster.differs_only_in(self, id: Size, earlier: Cluster) -> Bool {
@@ -166,17 +181,17 @@ pub fn Cluster.send_offer(edit self, from: Size, to: Size) -> Message? {
 
   claim identical(self, Cluster { ..old self, in_flight: @in_flight })
   claim @in_flight
-    == if result is some(message) { old @in_flight + [message] } else { old @in_flight }
+    == if result is some(message) { old @in_flight + [Packet { message }] } else { old @in_flight }
 
   message = Message { from, to, body: :offer(try @regions[from].offer_for(to)) }
-  @in_flight.push(message)
+  @in_flight.push(Packet { message })
   message
 }
 
 // Returns the reply that was sent, if any. The message stays in flight until it's dropped.
 pub fn Cluster.deliver(edit self, index: Size) -> Message? {
   require index < @in_flight.size
-  spec sent = (old @in_flight)[index]
+  spec sent = (old @in_flight)[index].message
   spec receiver = (old @regions)[sent.to]
 
   // An offer teaches its receiver all that it holds, and is answered.
@@ -196,7 +211,14 @@ pub fn Cluster.deliver(edit self, index: Size) -> Message? {
       and result is none
   }
 
-  claim @in_flight == if result is some(reply) { old @in_flight + [reply] } else { old @in_flight }
+  claim @in_flight.size == old @in_flight.size + if result is none { 0 } else { 1 }
+  claim if result is some(reply) { @in_flight.last() == Packet { message: reply } }
+  claim every at, packet in old @in_flight {
+    @in_flight[at] == Packet { ..packet, has_arrived: packet.has_arrived or at == index }
+  }
+
+  claim @arrived.count + @on_their_way()
+    == old @arrived.count + (old self).on_their_way() + if result is none { 0 } else { 1 }
   claim @continues(old self) and @differs_only_in(sent.to, old self)
 
   // It only brings news of its sender.
@@ -210,12 +232,14 @@ pub fn Cluster.deliver(edit self, index: Size) -> Message? {
     peer == sent.from or identical(confirmed, receiver.confirmed[peer])
   }
 
-  message = @in_flight[index]
+  Packet { message, has_arrived } = @in_flight[index]
+  if not has_arrived { @arrived = proof_only(Tally { count: @arrived.count + 1 }) }
+  @in_flight[index].has_arrived = true
   match message.body {
     :offer(offer) => {
       receipt = @regions[message.to].accept(offer)
       reply = Message { from: message.to, to: message.from, body: :receipt(receipt) }
-      @in_flight.push(reply)
+      @in_flight.push(Packet { message: reply })
       reply
     }
     :receipt(receipt) => {
@@ -230,11 +254,11 @@ pub fn Cluster.drop(edit self, index: Size) {
   require index < @in_flight.size
   claim identical(self, Cluster { ..old self, in_flight: @in_flight })
   claim @in_flight.size == old @in_flight.size - 1
-  claim every at, message in @in_flight {
-    message == (old @in_flight)[if at == index { @in_flight.size } else { at }]
+  claim every at, packet in @in_flight {
+    packet == (old @in_flight)[if at == index { @in_flight.size } else { at }]
   }
 
-  claim every at, message in old @in_flight { at == index or @in_flight.has(message) }
+  claim every at, packet in old @in_flight { at == index or @in_flight.has(packet) }
 
   _ = @in_flight.swap_remove(index)
 }

@@ -1,7 +1,7 @@
 // Runs a cluster in rounds, on a network that loses, delays and repeats messages, and whose regions
 // and links can go down. The same seed gives the same run.
 import random
-import ./cluster { Cluster, Message }
+import ./cluster { Cluster, Message, Packet }
 import ./outages { Outages }
 import ./scores { Fact, Player, Removal, Score, TopSize }
 import ./traffic { Traffic }
@@ -26,6 +26,8 @@ pub type Simulation {
   pub readonly outages: Outages = Outages.new(),
   rng: random.Rng,
 }
+  // The messages that count as lost are those that were sent, never arrived and never will.
+  claim @traffic.lost == @traffic.messages - @cluster.arrived.count - @cluster.on_their_way()
   // The history holds the scores and removals that it was given, and nothing else changes it.
   claim every method except [record, remove] { @cluster.history == old @cluster.history }
   // An outage begins and ends only when it's told to.
@@ -54,8 +56,8 @@ spec fn respects(outages: Outages, earlier: Cluster, now: Cluster) -> Bool {
 }
 
 spec fn stopped_regions_are_silent(outages: Outages, earlier: Cluster, now: Cluster) -> Bool {
-  every message in now.in_flight {
-    earlier.in_flight.has(message) or not outages.is_stopped(message.from)
+  every packet in now.in_flight {
+    earlier.carries(packet.message) or not outages.is_stopped(packet.message.from)
   }
 }
 
@@ -242,6 +244,8 @@ fn Simulation.carry_messages(edit self) {
   var at = 0
   while at < @cluster.in_flight.size {
     invariant identical(@outages, old @outages) and respects(@outages, old @cluster, @cluster)
+    invariant @traffic.lost >= old @traffic.lost
+    invariant if @is_perfect() { at == 0 and @traffic.lost == old @traffic.lost }
 
     // Only a message that's lost can take an offer out of the exchange.
     invariant if @traffic.lost == old @traffic.lost { loses_no_offer(old @cluster, @cluster) }
@@ -249,19 +253,19 @@ fn Simulation.carry_messages(edit self) {
 
     spec waiting = @cluster
     stays = @happens(@faults.delay) or @transmit(at)
+    proof nears_the_end(waiting.in_flight, @cluster.in_flight, at)
+    prove if @traffic.lost == old @traffic.lost { loses_no_offer(old @cluster, @cluster) } by {
+      delivering_loses_nothing(old @cluster, waiting, @cluster, at)
+    }
+
     spec carried = @cluster
-    proof nears_the_end(waiting.in_flight, carried.in_flight, at)
     if stays {
       at += 1
     } else {
       @cluster.drop(at)
       proof dropping_leaves_the_rest(carried.in_flight, @cluster.in_flight, at)
-    }
-
-    prove if @traffic.lost == old @traffic.lost { loses_no_offer(old @cluster, @cluster) } by {
-      delivering_loses_nothing(old @cluster, waiting, carried)
-      if not stays {
-        dropping_loses_nothing(old @cluster, carried, @cluster, waiting.in_flight[at])
+      prove if @traffic.lost == old @traffic.lost { loses_no_offer(old @cluster, @cluster) } by {
+        dropping_loses_nothing(old @cluster, carried, @cluster)
       }
     }
   }
@@ -271,11 +275,13 @@ fn Simulation.carry_messages(edit self) {
 fn Simulation.transmit(edit self, index: Size) -> Bool {
   require index < @cluster.in_flight.size
   claim adds_at_most_a_receipt(old @cluster.in_flight, @cluster.in_flight, index)
-  claim @traffic.lost == old @traffic.lost + 1
-    or (@traffic.lost == old @traffic.lost and has_acted_on(@cluster, @cluster.in_flight[index]))
+  claim @cluster.in_flight == old @cluster.in_flight
+    or has_acted_on(@cluster, @cluster.in_flight[index].message)
+  claim @traffic.lost > old @traffic.lost
+    or (@traffic.lost == old @traffic.lost and @cluster.in_flight[index].has_arrived)
   claim if @is_perfect() { @traffic.lost == old @traffic.lost and not result }
 
-  Message { from, to, .. } = @cluster.in_flight[index]
+  Message { from, to, .. } = @cluster.in_flight[index].message
   if not @outages.can_reach(from, to) or @happens(@faults.loss) {
     @traffic.note_lost()
     return false

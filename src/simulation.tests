@@ -75,7 +75,7 @@ test "each fault does what it's named for" {
   score = simulation.record(0, ann, 20, time: 0)
   simulation.run_round()
   expect simulation.tops()[1].has(score) == arrives
-  expect simulation.cluster.in_flight.any(message => message.from == 0) == stays
+  expect simulation.cluster.in_flight.any(packet => packet.message.from == 0) == stays
 }
 
 type Few = Int where 0 <= it <= 2

@@ -1,15 +1,16 @@
 // Why a round that loses nothing and leaves nothing in flight is a complete exchange.
 //
-// Follow each offer. At every step it's in flight, or its receipt is, or its sender has noted that
+// Follow each offer. At every step it's on its way, or its receipt is, or its sender has noted that
 // receipt. Once the network is empty, only the last of those is left.
 part of simulation
 
 spec fn has_offered(cluster: Cluster, from: Size, to: Size) -> Bool {
   sender = cluster.regions.get(from) else return false
-  from == to or sender.is_done_with(to) or any sent in cluster.in_flight {
-    sent.from == from
-      and sent.to == to
-      and sent.body is :offer(offer)
+  from == to or sender.is_done_with(to) or any packet in cluster.in_flight {
+    not packet.has_arrived
+      and packet.message.from == from
+      and packet.message.to == to
+      and packet.message.body is :offer(offer)
       and sender.should_offer(to, offer)
   }
 }
@@ -22,10 +23,14 @@ spec fn only_adds_messages(earlier: Cluster, now: Cluster) -> Bool {
   identical(now.regions, earlier.regions) and earlier.in_flight.is_prefix_of(now.in_flight)
 }
 
+spec fn has_reply_on_its_way(cluster: Cluster, sent: Message) -> Bool {
+  cluster.in_flight.any(packet => not packet.has_arrived and packet.message.is_reply_to(sent))
+}
+
 // True if the message has done its work, so that nothing is lost by dropping it.
 spec fn has_acted_on(cluster: Cluster, message: Message) -> Bool {
   match message.body {
-    :offer(_) => cluster.in_flight.any(reply => reply.is_reply_to(message))
+    :offer(_) => has_reply_on_its_way(cluster, message)
     :receipt(receipt) => cluster.regions.get(message.to) is some(region)
       and region.confirmed.get(message.from) is some(confirmed)
       and confirmed.covers(receipt)
@@ -41,39 +46,48 @@ spec fn is_confirmed(cluster: Cluster, sent: Message) -> Bool {
 }
 
 spec fn is_accounted_for(cluster: Cluster, sent: Message) -> Bool {
-  cluster.in_flight.has(sent)
-    or cluster.in_flight.any(reply => reply.is_reply_to(sent))
+  cluster.in_flight.has(Packet { message: sent })
+    or has_reply_on_its_way(cluster, sent)
     or is_confirmed(cluster, sent)
 }
 
 spec fn loses_no_offer(earlier: Cluster, now: Cluster) -> Bool {
-  every sent in earlier.in_flight { is_accounted_for(now, sent) }
+  every packet in earlier.in_flight { packet.has_arrived or is_accounted_for(now, packet.message) }
 }
 
-spec fn adds_at_most_a_receipt(earlier: [Message], now: [Message], index: Int) -> Bool {
-  now == earlier
-    or (earlier.get(index)?.body is some(:offer(_))
-      and now.last() is some(reply)
-      and reply.body is :receipt(_)
-      and now == earlier + [reply])
+spec fn drops_only_what_arrived(earlier: Cluster, now: Cluster) -> Bool {
+  identical(now.regions, earlier.regions)
+    and every packet in earlier.in_flight { packet.has_arrived or now.in_flight.has(packet) }
+}
+
+spec fn adds_at_most_a_receipt(earlier: [Packet], now: [Packet], index: Int) -> Bool {
+  packet = earlier.get(index) else return false
+  (now.size == earlier.size
+      or (now.size == earlier.size + 1
+        and packet.message.body is :offer(_)
+        and now[earlier.size].message.body is :receipt(_)))
+    and now[index].message == packet.message
+    and every at, other in earlier { at == index or now[at] == other }
 }
 
 // A round ends, since an offer leads to one receipt, and a receipt leads to nothing.
-spec fn work_left(messages: [Message]) -> Int {
+spec fn work_left(packets: [Packet]) -> Int {
   claim result >= 0
 
-  messages.sum(message => if message.body is :offer(_) { 2 } else { 1 })
+  packets.sum(packet => if packet.message.body is :offer(_) { 2 } else { 1 })
 }
 
-proof fn nears_the_end(earlier: [Message], now: [Message], at: Int) {
+proof fn nears_the_end(earlier: [Packet], now: [Packet], at: Int) {
   require 0 <= at < earlier.size, adds_at_most_a_receipt(earlier, now, at)
   claim work_left(now[at + 1..]) < work_left(earlier[at..])
+
+  prove now[at + 1..] == earlier[at + 1..] + now[earlier.size..]
 }
 
-proof fn dropping_leaves_the_rest(earlier: [Message], now: [Message], at: Int) {
+proof fn dropping_leaves_the_rest(earlier: [Packet], now: [Packet], at: Int) {
   require 0 <= at < earlier.size, now.size == earlier.size - 1
-  require every i, message in now {
-    message == earlier[if i == at { now.size } else { i }]
+  require every i, packet in now {
+    packet == earlier[if i == at { now.size } else { i }]
   }
 
   claim work_left(now[at..]) == work_left(earlier[at + 1..])
@@ -84,16 +98,15 @@ proof fn dropping_leaves_the_rest(earlier: [Message], now: [Message], at: Int) {
   }
 }
 
-proof fn delivering_loses_nothing(start: Cluster, earlier: Cluster, now: Cluster) {
+proof fn delivering_loses_nothing(start: Cluster, earlier: Cluster, now: Cluster, at: Int) {
   require loses_no_offer(start, earlier)
-  require now.continues(earlier), earlier.in_flight.is_prefix_of(now.in_flight)
+  require now.continues(earlier), adds_at_most_a_receipt(earlier.in_flight, now.in_flight, at)
+  require now.in_flight == earlier.in_flight or has_acted_on(now, now.in_flight[at].message)
   claim loses_no_offer(start, now)
 }
 
-proof fn dropping_loses_nothing(start: Cluster, earlier: Cluster, now: Cluster, dropped: Message) {
-  require loses_no_offer(start, earlier), has_acted_on(earlier, dropped)
-  require identical(now.regions, earlier.regions)
-  require every message in earlier.in_flight { message == dropped or now.in_flight.has(message) }
+proof fn dropping_loses_nothing(start: Cluster, earlier: Cluster, now: Cluster) {
+  require loses_no_offer(start, earlier), drops_only_what_arrived(earlier, now)
   claim loses_no_offer(start, now)
 }
 
@@ -103,7 +116,7 @@ proof fn completes_exchange(start: Cluster, posted: Cluster, now: Cluster) {
   require loses_no_offer(posted, now), now.in_flight.is_empty()
   claim now.has_exchanged_since(start)
 
-  prove every sent in posted.in_flight { is_confirmed(now, sent) }
+  prove every packet in posted.in_flight { packet.has_arrived or is_confirmed(now, packet.message) }
   prove every from in 0..start.regions.size {
     every to in 0..start.regions.size {
       from == to or start.regions[from].is_satisfied_by(now.regions[from].confirmed[to])
