@@ -24,9 +24,9 @@ A region keeps every score that it records. It sends each peer its removals, and
     removals   1,737                 120  -1347.5%
     bytes     83,159           4,710,588     98.2%
     Scores: 100,000 recorded, 54 shared, 7 of those released after being held back.
-    Messages: 1,409 sent, 797 lost. Restarts: 20.
+    Messages: 1,409 sent, 776 lost. Restarts: 20.
 
-"Sent" includes every resend and receipt. "Copying everything" is a perfect network that carries each score and removal to each other region once. So the saving is negative for removals, which always go everywhere, and for a run with only a few scores.
+"Sent" includes every resend and receipt. "Copying everything" is a perfect network that carries each score and removal to each other region once. So the saving is negative for removals, which always go everywhere, and for a run with only a few scores. A message is "lost" if it never arrives, whether by chance or through an outage.
 
 `play` runs a scenario from a file, or from standard input with `-`, and ends with the same report. A scenario begins with `regions` and `top`, and a word that begins with # starts a comment.
 
@@ -68,6 +68,7 @@ These hold for any number of regions, any list size, and any order of scores, re
 **The simulated network**
 - A stopped region sends nothing, and nothing about it changes. What it sent before it stopped can still arrive.
 - No score, removal or receipt crosses a cut link, in either direction.
+- A message is counted as lost exactly when it has left the network without ever arriving.
 - The list called "all valid scores" is the right one for every score and removal that the simulation was given, and for no others.
 - In a scenario, those are one for each `score`, `disqualify` and `remove` line, with that line's player and points. This starts from lines that are already split into words, and stops at the lists that the report is made from.
 
@@ -79,6 +80,6 @@ src/rules.stet defines a right list. The claims are beside the code, mostly in s
 - Splitting a scenario into words, its error messages, and that its other instructions, such as `stop` and `cut`, act on what they name.
 - Which of a player's equal scores `disqualify` picks, and which region a `disqualify` or a `remove` starts from.
 - That a random season has as many scores, removals and restarts as were asked for.
-- The traffic figures, the printed report and the exit codes. Random scenarios compare the printed lists with a separate, plain model.
+- The other traffic figures, the printed report and the exit codes. Random scenarios compare the printed lists with a separate, plain model.
 
 Each report also checks, as it runs, that settled lists equal the one computed from all valid scores.

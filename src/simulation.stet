@@ -262,8 +262,7 @@ fn Simulation.carry_messages(edit self) {
     if stays {
       at += 1
     } else {
-      @cluster.drop(at)
-      proof dropping_leaves_the_rest(carried.in_flight, @cluster.in_flight, at)
+      @drop(at)
       prove if @traffic.lost == old @traffic.lost { loses_no_offer(old @cluster, @cluster) } by {
         dropping_loses_nothing(old @cluster, carried, @cluster)
       }
@@ -271,24 +270,32 @@ fn Simulation.carry_messages(edit self) {
   }
 }
 
-// Delivers or loses a message, and returns true if it's going to arrive again.
+// Tries to deliver a message, and returns true if it's going to arrive again.
 fn Simulation.transmit(edit self, index: Size) -> Bool {
   require index < @cluster.in_flight.size
   claim adds_at_most_a_receipt(old @cluster.in_flight, @cluster.in_flight, index)
   claim @cluster.in_flight == old @cluster.in_flight
     or has_acted_on(@cluster, @cluster.in_flight[index].message)
-  claim @traffic.lost > old @traffic.lost
-    or (@traffic.lost == old @traffic.lost and @cluster.in_flight[index].has_arrived)
-  claim if @is_perfect() { @traffic.lost == old @traffic.lost and not result }
+  claim @traffic.lost == old @traffic.lost
+  claim if @is_perfect() { @cluster.in_flight[index].has_arrived and not result }
 
   Message { from, to, .. } = @cluster.in_flight[index].message
-  if not @outages.can_reach(from, to) or @happens(@faults.loss) {
-    @traffic.note_lost()
-    return false
-  }
+  if not @outages.can_reach(from, to) or @happens(@faults.loss) { return false }
 
   if @cluster.deliver(index) is some(reply) { @traffic.note_sent(reply) }
   @happens(@faults.repeat)
+}
+
+// Dropping a repeat loses nothing, since its message has arrived.
+fn Simulation.drop(edit self, index: Size) {
+  require index < @cluster.in_flight.size
+  claim work_left(@cluster.in_flight[index..]) == work_left((old @cluster).in_flight[index + 1..])
+  claim @traffic.lost > old @traffic.lost
+    or (@traffic.lost == old @traffic.lost and drops_only_what_arrived(old @cluster, @cluster))
+
+  if not @cluster.in_flight[index].has_arrived { @traffic.note_lost() }
+  @cluster.drop(index)
+  proof dropping_leaves_the_rest((old @cluster).in_flight, @cluster.in_flight, index)
 }
 
 fn Simulation.happens(edit self, chance: Percent) -> Bool { @rng.below(100) < chance }
