@@ -76,7 +76,7 @@ src/rules.stet defines a right list. The claims are beside the code, mostly in s
 
 ## What's only tested
 - That `settle` finishes when faults are on, which depends on the random numbers, or while a region or a link is down.
-- That loss, delay and repeats happen when they're asked for. Their exact rates aren't tested.
+- That loss, delay and repeats happen about as often as they're asked to.
 - Splitting a scenario into words, its error messages, and that its other instructions, such as `stop` and `cut`, act on what they name.
 - Which of a player's equal scores `disqualify` picks, and which region a `disqualify` or a `remove` starts from.
 - That a random season has as many scores, removals and restarts as were asked for.

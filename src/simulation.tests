@@ -78,6 +78,29 @@ test "each fault does what it's named for" {
   expect simulation.cluster.in_flight.any(packet => packet.message.from == 0) == stays
 }
 
+fn is_near(percent: Int, part: Int, whole: Int) -> Bool {
+  (100 * part - percent * whole).abs() <= 3 * whole
+}
+
+test "each fault happens about as often as it's asked to, whatever the others are" {
+  faults = Faults { loss: each(10, 50), delay: each(0, 30), repeat: each(0, 70) }
+  var simulation = Simulation(60, top_size: 1, seed: 1)
+  simulation.faults = faults
+  for region in 0..60 { _ = simulation.record(region, Player(region), 1, time: 0) }
+  simulation.run_round()
+
+  sent = simulation.traffic.messages
+  lost = simulation.traffic.lost
+  delayed = simulation.cluster.in_flight.count(packet => not packet.has_arrived)
+  repeated = simulation.cluster.in_flight.size - delayed
+  expect is_near(faults.delay, delayed, sent)
+  expect is_near(faults.loss, lost, sent - delayed)
+  expect is_near(faults.repeat, repeated, sent - delayed - lost)
+
+  while not simulation.cluster.in_flight.is_empty() { simulation.carry_messages() }
+  expect is_near(faults.loss, simulation.traffic.lost, simulation.traffic.messages)
+}
+
 type Few = Int where 0 <= it <= 2
 
 type Step =
