@@ -1,6 +1,7 @@
 // All the regions, and the messages between them. The caller plays the network, and may deliver any
 // message at any time, as often as it likes, or never.
 import bytes { Bytes }
+import ./ranking { Ranking }
 import ./reference
 import ./region { Offer, Receipt, Region }
 import ./rules { accounts_for, beats, is_in_order, is_top_list, is_valid }
@@ -266,6 +267,7 @@ pub fn Cluster.drop(edit self, index: Size) {
 // Exchanges have settled when no region has anything to offer another.
 pub fn Cluster.is_settled(self) -> Bool {
   claim result == @has_settled()
+  claim Ranking.top.calls.size <= @regions.size
 
   every from in 0..@regions.size {
     every to in 0..@regions.size { from == to or @regions[from].offer_for(to) is none }

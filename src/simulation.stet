@@ -3,6 +3,7 @@
 import random
 import ./cluster { Cluster, Message, Packet }
 import ./outages { Outages }
+import ./ranking { Ranking }
 import ./scores { Fact, Player, Removal, Score, TopSize }
 import ./traffic { Traffic }
 
@@ -173,6 +174,9 @@ pub fn Simulation.run_round(edit self) {
     @is_silent_since(old self)
   }
 
+  // A list can be long, so a region goes through its own just once, however many peers it has.
+  claim Ranking.top.calls.size <= @cluster.regions.size
+
   claim @rounds == old @rounds + 1
   claim terminates
 
@@ -302,6 +306,7 @@ fn Simulation.happens(edit self, chance: Percent) -> Bool { @rng.below(100) < ch
 
 fn Simulation.can_make_progress(self) -> Bool {
   claim if @is_all_up() { result == not @cluster.has_settled() }
+  claim Ranking.top.calls.size <= @cluster.regions.size
 
   any from, sender in @cluster.regions {
     @is_running(from) and any to in 0..@cluster.regions.size {
