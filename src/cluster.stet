@@ -170,23 +170,29 @@ pub fn Cluster.restart(edit self, region: Size) {
   @regions[region].restart()
 }
 
-// Returns the message that it sent, if there was anything to offer.
-pub fn Cluster.send_offer(edit self, from: Size, to: Size) -> Message? {
-  require from < @regions.size, to < @regions.size, from != to
-  claim (result is none) == @regions[from].is_done_with(to)
-  claim if result is some(message) {
-    (message.from, message.to) == (from, to)
+// Sends an offer to each peer that needs one, and returns those messages.
+pub fn Cluster.send_offers(edit self, from: Size) -> List<Message> {
+  require from < @regions.size
+  claim every to in 0..@regions.size {
+    result.any(message => message.to == to) == not (to == from or @regions[from].is_done_with(to))
+  }
+
+  claim every message in result {
+    message.from == from
       and message.body is :offer(offer)
-      and @regions[from].should_offer(to, offer)
+      and @regions[from].should_offer(message.to, offer)
   }
 
   claim identical(self, Cluster { ..old self, in_flight: @in_flight })
-  claim @in_flight
-    == if result is some(message) { old @in_flight + [Packet { message }] } else { old @in_flight }
+  claim @in_flight == old @in_flight + result.map(message => Packet { message })
 
-  message = Message { from, to, body: :offer(try @regions[from].offer_for(to)) }
-  @in_flight.push(Packet { message })
-  message
+  var sent = List<Message>()
+  for to, made in take @regions[from].offers() {
+    if made is some(offer) { sent.push(Message { from, to, body: :offer(offer) }) }
+  }
+
+  @in_flight.append(sent.map(message => Packet { message }))
+  sent
 }
 
 // Returns the reply that was sent, if any. The message stays in flight until it's dropped.
@@ -269,9 +275,7 @@ pub fn Cluster.is_settled(self) -> Bool {
   claim result == @has_settled()
   claim Ranking.top.calls.size <= @regions.size
 
-  every from in 0..@regions.size {
-    every to in 0..@regions.size { from == to or @regions[from].offer_for(to) is none }
-  }
+  @regions.all(region => region.offers().all(offer => offer is none))
 }
 
 pub spec fn Cluster.has_settled(self) -> Bool {

@@ -3,12 +3,7 @@ import ./samples { ann, bob, cy }
 
 // Runs one exchange on a perfect network, and empties it.
 fn Cluster.exchange(edit self) {
-  for from in 0..@regions.size {
-    for to in 0..@regions.size {
-      if from != to { _ = @send_offer(from, to) }
-    }
-  }
-
+  for from in 0..@regions.size { _ = @send_offers(from) }
   while not @in_flight.is_empty() {
     _ = @deliver(0)
     @drop(0)
@@ -21,6 +16,17 @@ fn Cluster.settle(edit self) {
   @exchange()
   @exchange()
   expect @is_settled()
+}
+
+// Sends a region's offers, and loses all but the one for this peer.
+fn Cluster.send_offer(edit self, from: Size, to: Size) -> Message? {
+  first = @in_flight.size
+  sent = @send_offers(from)
+  for at, message in reverse sent {
+    if message.to != to { @drop(first + at) }
+  }
+
+  sent.first_where(message => message.to == to)
 }
 
 fn Cluster.all_show(self, expected: [Score]) -> Bool {
@@ -44,7 +50,7 @@ test "a place that opens goes to the best held-back score of any region" {
 test "an old message doesn't bring a disqualified score back after a restart" {
   var cluster = Cluster(2, top_size: 1)
   cheat = cluster.record(0, ann, 99, time: 0)
-  _ = cluster.send_offer(0, 1)
+  _ = cluster.send_offers(0)
   cluster.remove(1, :disqualify(cheat))
   cluster.restart(1)
   _ = cluster.deliver(0)

@@ -173,9 +173,23 @@ pub fn Region.remove(edit self, removal: Removal) {
   @board.learn(:removal(removal))
 }
 
+// The offer for each region, by its id, or none where there's nothing to send. They're made
+// together because finding the listed scores means going through the whole list.
+pub fn Region.offers(self) -> List<Offer?> {
+  claim result.size == @confirmed.size
+  claim every peer, made in result { (made is none) == (peer == @id or @is_done_with(peer)) }
+  claim every peer, made in result {
+    if made is some(offer) { @should_offer(peer, offer) }
+  }
+
+  listed = @top().filter(score => score.region == @id)
+  List.filled_by(@confirmed.size, peer => if peer == @id { none } else { @offer_for(peer, listed) })
+}
+
 // Returns none if this region has nothing that the peer needs.
-pub fn Region.offer_for(self, peer: Size) -> Offer? {
+fn Region.offer_for(self, peer: Size, listed: [Score]) -> Offer? {
   require peer < @confirmed.size
+  proved require listed == @top_list().filter(score => score.region == @id)
   claim (result is none) == @is_done_with(peer)
 
   // A score is only sent by its own region, and only while it's on that region's list.
@@ -186,7 +200,7 @@ pub fn Region.offer_for(self, peer: Size) -> Offer? {
   claim if result is some(offer) { @should_offer(peer, offer) }
 
   confirmed = @confirmed[peer]
-  scores = @top().filter(score => score.region == @id and not confirmed.serials.has(score.serial))
+  scores = listed.filter(score => not confirmed.serials.has(score.serial))
   removals = @disk.removals[confirmed.removal_count..]
   if scores.is_empty() and removals.is_empty() { return none }
   Offer { scores, removals, first_removal: confirmed.removal_count }

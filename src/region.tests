@@ -5,7 +5,7 @@ fn new_pair() -> (Region, Region) { (Region(0, 2, top_size: 1), Region(1, 2, top
 
 // Delivers an offer and its receipt, and returns the scores that were sent.
 fn send(edit from: Region, edit to: Region) -> List<Score> {
-  offer = from.offer_for(to.id) else return []
+  offer = from.offers()[to.id] else return []
   from.confirm(to.id, to.accept(offer))
   offer.scores
 }
@@ -15,10 +15,10 @@ test "only a score that's on the list is sent, and only once" {
   _ = east.record(ann, 10, time: 0)
   best = east.record(bob, 20, time: 1)
   expect send(edit east, edit west) == [best]
-  expect east.offer_for(west.id) is none
+  expect east.offers()[west.id] is none
 
   _ = west.record(cy, 15, time: 2)
-  expect west.offer_for(east.id) is none
+  expect west.offers()[east.id] is none
   expect west.top() == [best]
 }
 
@@ -28,9 +28,9 @@ test "an offer holds every listed score that the peer hasn't confirmed, and no o
   _ = send(edit east, edit west)
   first = east.record(bob, 30, time: 1)
   third = east.record(cy, 10, time: 2)
-  expect east.offer_for(2)?.scores == [first, second, third]
+  expect east.offers()[2]?.scores == [first, second, third]
   expect send(edit east, edit west) == [first, third]
-  expect east.offer_for(west.id) is none
+  expect east.offers()[west.id] is none
 }
 
 test "a confirmed score isn't sent again when it returns to the list, but is after a restart" {
@@ -62,8 +62,8 @@ test "a removal in another region releases a held-back score" {
 test "a lost offer is repeated, but not a score that has been beaten since" {
   var (east, west) = new_pair()
   first = east.record(ann, 10, time: 0)
-  expect east.offer_for(west.id)?.scores == [first]
-  expect east.offer_for(west.id)?.scores == [first]
+  expect east.offers()[west.id]?.scores == [first]
+  expect east.offers()[west.id]?.scores == [first]
 
   second = east.record(bob, 20, time: 1)
   expect send(edit east, edit west) == [second]
@@ -72,14 +72,14 @@ test "a lost offer is repeated, but not a score that has been beaten since" {
 test "a late receipt confirms nothing newer, and undoes nothing" {
   var (east, west) = new_pair()
   east.remove(:remove_player(ann))
-  late = west.accept(east.offer_for(west.id) else panic("there's a removal to offer"))
+  late = west.accept(east.offers()[west.id] else panic("there's a removal to offer"))
   east.remove(:remove_player(bob))
   east.confirm(west.id, late)
-  expect east.offer_for(west.id)?.removals == [Removal.remove_player(bob)]
+  expect east.offers()[west.id]?.removals == [Removal.remove_player(bob)]
 
   _ = send(edit east, edit west)
   east.confirm(west.id, late)
-  expect east.offer_for(west.id) is none
+  expect east.offers()[west.id] is none
 }
 
 test "a restart keeps held-back scores, removals and serials" {

@@ -230,12 +230,7 @@ fn Simulation.send_offers(edit self, from: Size) {
   claim if (old @cluster).has_settled() { @is_silent_since(old self) }
   claim has_offered_to_all(@cluster, from)
 
-  for to in 0..@cluster.regions.size {
-    invariant if (old @cluster).has_settled() { @is_silent_since(old self) }
-
-    if to != from and @cluster.send_offer(from, to) is some(message) { @traffic.note_sent(message) }
-  }
-
+  for message in @cluster.send_offers(from) { @traffic.note_sent(message) }
   @traffic.note_offers_done(from, recorded: @cluster.regions[from].disk.scores.size)
 }
 
@@ -309,8 +304,7 @@ fn Simulation.can_make_progress(self) -> Bool {
   claim Ranking.top.calls.size <= @cluster.regions.size
 
   any from, sender in @cluster.regions {
-    @is_running(from) and any to in 0..@cluster.regions.size {
-      to != from and @outages.can_reach(from, to) and sender.offer_for(to) is not none
-    }
+    @is_running(from)
+      and any to, offer in sender.offers() { offer is not none and @outages.can_reach(from, to) }
   }
 }
