@@ -4,6 +4,9 @@
 - **Can a removed player come back?** Here a removal is a permanent ban. It covers all of that player's scores in every region, even those recorded later. A player who is let back in needs a new id.
 - **Who wins a tie?** The spec only asks for consistency. Here the earlier score wins, by the time that its region stamped on it, then the lower-numbered region, and then the score that region recorded first.
 - **Can a region be lost for good?** Here a restart loses a region's memory and never its disk. A held-back score has only one copy, so it would be lost with that disk.
+- **Should regions pass on each other's news?** Here a region sends only its own scores and removals, so exchanges settle only while every region is running and can reach every other. If east disqualifies a score while its link to south is cut, south keeps showing that score, even though both can reach west. Relaying would mend that, at the cost of more traffic.
+- **When are two names the same player?** Here a scenario's names must match byte for byte. Ann and ann are two players, and so are two encodings of José that look alike. Removing a misspelled name removes nobody who has played, with no warning. The alternative is to fold spellings together, or to warn of a name that never scores.
+- **What if two regions disqualify the same score?** A scenario names a score by its player and points, so a second `disqualify` takes that player's next equal score, or is a mistake if there's none. To say "the same one again", scores would need names.
 
 ## Rules that must always hold
 1. Once exchanges settle, every region shows exactly the top list that all the valid scores give.
@@ -18,9 +21,9 @@
 
 ## Other rules
 - Any region may disqualify any score or remove any player, even one that it has never seen.
-- A region sends only its own scores and removals, and relays nothing. So exchanges settle only while every region is running and can reach every other.
+- A removal that's given twice counts as two, and each is sent. A random season may pick the same score or player more than once.
 - A disqualification goes to every region and spells out its score, even one that was held back. Rule 5 is about scores that are sent to be listed.
 - Receipts aren't saved. After a restart, a region offers every peer its listed scores and all its removals again.
 - A message that's already in flight can arrive after its sender has stopped. It's lost if its receiver is stopped, or its link is cut, when it would arrive.
-- A region's disk only grows. It keeps removed scores too, though they never count again.
+- A region's disk only grows. It keeps removed scores too, though they never count again, and a restart reads all of it.
 - A random season never stops its last running region. That one restarts at once.

@@ -56,7 +56,7 @@ These hold for any number of regions, any list size, and any order of scores, re
 - A region never lists a score that it knows is disqualified, or a player that it knows is removed.
 
 **What's sent**
-- An offer holds exactly the sender's own listed scores and removals that the peer hasn't confirmed. So a held-back score isn't sent, and nor is a confirmed one.
+- An offer holds exactly the sender's own listed scores and removals that the peer hasn't confirmed. So a held-back or confirmed score isn't sent, except to name it in a disqualification.
 - A delivered offer teaches its receiver all that it holds, and gets a receipt. A delivered receipt is remembered until that region restarts, after which it offers its listed scores and its removals again.
 - Once exchanges have settled and the last message is gone, a round sends nothing.
 
@@ -67,7 +67,7 @@ These hold for any number of regions, any list size, and any order of scores, re
 
 **The simulated network**
 - A stopped region sends nothing, and nothing about it changes. What it sent before it stopped can still arrive.
-- No score, removal or receipt crosses a cut link, in either direction.
+- No score, removal or receipt crosses a link while it's cut, in either direction. A message that's delayed until the link is mended can still arrive.
 - A message is counted as lost exactly when it has left the network without ever arriving.
 - The list called "all valid scores" is the right one for every score and removal that the simulation was given, and for no others.
 - In a scenario, those are one for each `score`, `disqualify` and `remove` line, with that line's player and points. This starts from lines that are already split into words, and stops at the lists that the report is made from.
@@ -79,7 +79,7 @@ src/rules.stet defines a right list. The claims are beside the code, mostly in s
 - That loss, delay and repeats happen about as often as they're asked to.
 - Splitting a scenario into words, its error messages, and that its other instructions, such as `stop` and `cut`, act on what they name.
 - Which of a player's equal scores `disqualify` picks, and which region a `disqualify` or a `remove` starts from.
-- That a random season has as many scores, removals and restarts as were asked for.
+- That the list size is the one that was asked for, and that a random season has as many scores, removals and restarts as were asked for.
 - The other traffic figures, the printed report and the exit codes. Random scenarios compare the printed lists with a separate, plain model.
 
 Each report also checks, as it runs, that settled lists equal the one computed from all valid scores.
