@@ -177,6 +177,10 @@ pub fn Cluster.send_offers(edit self, from: Size) -> List<Message> {
     result.any(message => message.to == to) == not (to == from or @regions[from].is_done_with(to))
   }
 
+  claim every j in 0..result.size {
+    every i in 0..j { result[i].to != result[j].to }
+  }
+
   claim every message in result {
     message.from == from
       and message.body is :offer(offer)
@@ -188,6 +192,8 @@ pub fn Cluster.send_offers(edit self, from: Size) -> List<Message> {
 
   var sent = List<Message>()
   for to, made in take @regions[from].offers() {
+    invariant every message in sent { message.to < to }
+
     if made is some(offer) { sent.push(Message { from, to, body: :offer(offer) }) }
   }
 
