@@ -14,6 +14,7 @@ type Command =
 data Scenario {
   file: cli.FileOrDash,  // the scenario, or - for standard input
   seed: Int = 1,         // chooses which messages are lost, late or repeated
+  brief: Bool,           // leave out the number of rounds and the traffic
 }
 
 data NotText {}
@@ -24,14 +25,14 @@ Scenario is cli.Cli { file as "FILE" }
 fn simulate_season(plan: season.Plan) -> Text {
   outcome = season.run(plan)
   region_names = List.filled_by(plan.regions, region => "region {region + 1}")
-  boards = report.leaderboards(outcome, region_names, player => "p{player}")
-  "{boards}\n{report.traffic_saved(outcome)}"
+  boards = report.leaderboards(outcome, region_names, plan.brief, player => "p{player}")
+  boards + report.ending(outcome, plan.brief)
 }
 
 fn play_scenario(scenario: Scenario) -> Text {
   input = io.reader_or_stdin(scenario.file.path()).read_all()
   text = input.into_text() else fail NotText {}
-  script.play(text, scenario.seed)
+  script.play(text, scenario.seed, brief: scenario.brief)
 }
 
 fn main() -> u8 {

@@ -51,3 +51,51 @@ test "a scenario that's wrong or unreadable prints only why" with scenarios {
       == CommandResult { exit_code: 2, stderr: "leaderboards: the scenario isn't UTF-8 text\n" }
   })
 }
+
+const one_cut_link = """
+  regions east west south
+  top 2
+  score east mallory 9999
+  score east ann 90
+  settle
+  score east bob 70
+  score south cy 80
+  cut east south
+  disqualify east mallory 9999
+  settle
+  """
+
+test "a brief report leaves out the rounds and the traffic" with scenarios {
+  lists = """
+    At the end:
+    #  east    west    south          all valid scores
+    1  ann 90  ann 90  mallory 9,999  ann 90
+    2  bob 70  bob 70  ann 90         cy 80
+    """
+  full = """
+    {lists}
+    Not settled after 2 rounds. Lists that differ from all valid scores: 3.
+
+    traffic   sent  copying everything    saved
+    scores       6                   8    25.0%
+    removals     2                   2     0.0%
+    bytes      274                 134  -104.5%
+    Scores: 4 recorded, 3 shared, 0 of those released after being held back.
+    Messages: 7 sent, 1 lost. Restarts: 0.
+
+    """
+  brief = "{lists}\nNot settled. Lists that differ from all valid scores: 3.\n"
+  with_tool(() => {
+    expect run_command("play -", input: one_cut_link) == CommandResult { stdout: full }
+    expect run_command("play --brief -", input: one_cut_link) == CommandResult { stdout: brief }
+  })
+}
+
+test "a brief season has the same lists, and ends with the line under them" with scenarios {
+  with_tool(() => {
+    full = run_command("simulate --scores 300 --rounds 10").stdout
+    (lists, _) = full.cut_text("Settled after")
+    expect run_command("simulate --scores 300 --rounds 10 --brief").stdout
+      == "{lists}Settled. Every list equals the one from all valid scores.\n"
+  })
+}

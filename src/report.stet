@@ -27,10 +27,12 @@ fn standings_of(cluster: Cluster) -> Standings {
   Standings { tops, expected, differing: tops.count(top => top != expected) }
 }
 
-// Every region's list, side by side with the one that all the valid scores give.
+// Every region's list, side by side with the one that all the valid scores give. A brief report
+// doesn't say how many rounds they took.
 pub fn leaderboards(
   simulation: Simulation,
   region_names: [Text],
+  brief: Bool,
   player_name: fn(Player) -> Text,
 ) -> Text {
   Standings { tops, expected, differing } = standings_of(simulation.cluster)
@@ -53,7 +55,7 @@ pub fn leaderboards(
     rows.push(row)
   }
 
-  unicode.format_table(rows, [:right]) + verdict(simulation, differing)
+  unicode.format_table(rows, [:right]) + verdict(simulation, differing, brief)
 }
 
 fn longest(columns: [List<Score>]) -> Size {
@@ -62,17 +64,22 @@ fn longest(columns: [List<Score>]) -> Size {
   size
 }
 
-fn verdict(simulation: Simulation, differing: Int) -> Text {
-  rounds = simulation.rounds.with_noun("round", "rounds")
+fn verdict(simulation: Simulation, differing: Int, brief: Bool) -> Text {
+  when = if brief { "" } else { " after {simulation.rounds.with_noun("round", "rounds")}" }
   if not simulation.cluster.is_settled() {
-    return "Not settled after {rounds}. Lists that differ from all valid scores: {differing}.\n"
+    return "Not settled{when}. Lists that differ from all valid scores: {differing}.\n"
   }
 
   if differing > 0 { panic("exchanges have settled on a wrong list") }
-  "Settled after {rounds}. Every list equals the one from all valid scores.\n"
+  "Settled{when}. Every list equals the one from all valid scores.\n"
 }
 
-pub fn traffic_saved(simulation: Simulation) -> Text {
+// What follows the last lists.
+pub fn ending(simulation: Simulation, brief: Bool) -> Text {
+  if brief { "" } else { "\n{traffic_saved(simulation)}" }
+}
+
+fn traffic_saved(simulation: Simulation) -> Text {
   Simulation { cluster, traffic: used, .. } = simulation
   full = traffic.full_replication(cluster.history, cluster.regions.size)
   recorded = cluster.history.count(fact => fact is :score(_))

@@ -9,7 +9,11 @@ test saving {
 }
 
 fn boards(simulation: Simulation) -> Text {
-  leaderboards(simulation, ["east", "west"], player => if player == ann { "ann" } else { "bob" })
+  leaderboards(simulation, ["east", "west"], brief: false, player => if player == ann {
+    "ann"
+  } else {
+    "bob"
+  })
 }
 
 test "the lists are shown before and after they settle" {

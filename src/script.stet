@@ -14,7 +14,8 @@ type Stage {
   players: Set<Text> = Set(),
   // The scores that haven't been disqualified, by player and points, oldest first.
   standing: Map<(Player, Int), Deque<Score>> = Map(),
-  output: Text = "",
+  brief: Bool,
+  shown: List<Text> = [],
 }
   claim every (player, points), scores in @standing {
     every score in scores {
@@ -57,8 +58,8 @@ spec fn Stage.has_played(self, instructions: [Line]) -> Bool {
   given.size == @history().size and every i, line in given { @means(line, @history()[i]) }
 }
 
-// Returns what the scenario shows, followed by the final lists and the traffic.
-pub fn play(script: Str, seed: Int) -> Text {
+// Returns what the scenario shows, followed by the final lists and, unless it's brief, the traffic.
+pub fn play(script: Str, seed: Int, brief: Bool = false) -> Text {
   var lines = List<Line>()
   for index, text in script.lines() {
     words = words_before_comment(text)
@@ -68,9 +69,9 @@ pub fn play(script: Str, seed: Int) -> Text {
   end = Line { number: script.lines().size + 1, words: [] }
   regions = read_regions(lines.get(0) else end)
   top_size = read_top_size(lines.get(1) else end)
-  var stage = perform_all(regions, top_size, lines[2..], seed)
+  var stage = perform_all(regions, top_size, lines[2..], seed, brief)
   stage.show("At the end")
-  stage.output + report.traffic_saved(stage.simulation)
+  stage.shown.join("\n") + report.ending(stage.simulation, brief)
 }
 
 fn perform_all(
@@ -78,10 +79,11 @@ fn perform_all(
   top_size: TopSize,
   instructions: [Line],
   seed: Int,
+  brief: Bool,
 ) -> Stage {
   claim if succeeds { result.has_played(instructions) }
 
-  var stage = Stage { simulation: Simulation(regions.size, top_size, seed), regions }
+  var stage = Stage { simulation: Simulation(regions.size, top_size, seed), regions, brief }
   for at, line in instructions {
     invariant stage.has_played(instructions[..at])
 
@@ -161,8 +163,13 @@ fn Stage.disqualify(edit self, region: Size, name: Str, points: Int) {
 }
 
 fn Stage.show(edit self, title: Str) {
-  boards = report.leaderboards(@simulation, @regions.keys(), player => @players.key_at(Int(player)))
-  @output.add("{title}:\n{boards}\n")
+  boards = report.leaderboards(
+    @simulation,
+    @regions.keys(),
+    @brief,
+    player => @players.key_at(Int(player)),
+  )
+  @shown.push("{title}:\n{boards}")
 }
 
 fn Stage.player(edit self, name: Str) -> Player {

@@ -22,6 +22,7 @@ pub data Plan {
   delay: Percent = 20,         // the percentage that wait for a later round
   repeat: Percent = 5,         // the percentage that arrive again
   seed: Int = 1,               // the same seed gives the same run
+  brief: Bool = false,         // leave out the number of rounds and the traffic
 }
   where scores > 0 or (disqualify == 0 and remove == 0),
     "with no scores, --disqualify and --remove have to be 0"
