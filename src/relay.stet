@@ -1,0 +1,77 @@
+// What a region keeps in order to pass on other regions' news: an archive of that news, and a
+// ledger of how much of it each peer holds.
+import ./scores { Fact, Score }
+
+// A name for some news that doesn't give the news away: one score, or all of one region's removals.
+// A topic's facts have the same order everywhere, so a count says which of them a region holds.
+pub type Topic = score(region: Size, serial: Size) | removals(region: Size)
+
+pub fn topic_of(score: Score) -> Topic { :score(score.region, score.serial) }
+
+pub fn Topic.source(self) -> Size {
+  match self {
+    :score(region, _) | :removals(region) => region
+  }
+}
+
+// Its sender's facts on one topic, leaving out those before `first`. With no facts it's a question:
+// "I hold this many. Do you?"
+pub data Parcel { topic: Topic, first: Size, facts: List<Fact> }
+
+pub fn Parcel.end(self) -> Int { @first + @facts.size }
+
+// The answer to a parcel: how many of the topic's facts its sender had, and its receiver now holds.
+pub data Holding { topic: Topic, offered: Size, held: Size }
+
+pub type Archive { by_topic: Map<Topic, List<Fact>> }
+
+pub fn Archive.new() -> Archive { Archive { by_topic: Map() } }
+
+pub fn Archive.facts(self, topic: Topic) -> [Fact] {
+  if @by_topic.get(topic) is some(facts) { facts } else { [] }
+}
+
+pub fn Archive.count(self, topic: Topic) -> Size { @facts(topic).size }
+
+// Adds the facts that carry on from those it has, and returns true if there were any.
+pub fn Archive.file(edit self, parcel: Parcel) -> ignorable Bool {
+  count = @count(parcel.topic)
+  if not (parcel.first <= count < parcel.end()) { return false }
+
+  @by_topic.get_or_insert(parcel.topic, []).extend(parcel.facts[count - parcel.first..])
+  true
+}
+
+// The most that one peer has been offered of a topic, and has said that it holds. Neither ever goes
+// down, so an answer may be late or repeated.
+pub data Progress { offered: Size = 0, held: Size = 0 }
+
+pub fn Progress.is_behind(self) -> Bool { @held < @offered }
+
+pub type Ledger {
+  pub readonly region_count: Size,
+  by_topic: Map<Topic, List<Progress>>,  // Each list is by peer.
+}
+
+pub fn Ledger.new(region_count: Size) -> Ledger { Ledger { region_count, by_topic: Map() } }
+
+pub fn Ledger.progress(self, topic: Topic, peer: Size) -> Progress {
+  if @by_topic.get(topic) is some(peers) { peers[peer] } else { Progress {} }
+}
+
+pub fn Ledger.note(edit self, peer: Size, holding: Holding) {
+  edit peers =
+    @by_topic.get_or_insert_by(holding.topic, () => List.filled(@region_count, Progress {}))
+  edit progress = peers[peer]
+  progress.offered = max(progress.offered, holding.offered)
+  progress.held = max(progress.held, holding.held)
+}
+
+// What to send a peer about a topic with these facts. It has usually had them from their source
+// already, so it's only asked, until it says that it's behind.
+pub fn next_parcel(topic: Topic, facts: [Fact], progress: Progress) -> Parcel? {
+  if progress.held >= facts.size { return none }
+
+  first = if progress.is_behind() { progress.held } else { facts.size }
+  Parcel { topic, first, facts: facts[first..] }
+}
