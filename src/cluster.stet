@@ -250,7 +250,7 @@ pub fn Cluster.deliver(edit self, index: Size) -> Message? {
   @in_flight[index].has_arrived = true
   match message.body {
     :offer(offer) => {
-      receipt = @regions[message.to].accept(offer)
+      receipt = @regions[message.to].accept(message.from, offer)
       reply = Message { from: message.to, to: message.from, body: :receipt(receipt) }
       @in_flight.push(Packet { message: reply })
       reply

@@ -5,8 +5,12 @@
 // beaten by the few that one region knows is also beaten globally, so nobody needs it yet. If a
 // removal lifts it onto the list, the next offer has it, so releasing a score takes no message of
 // its own.
+//
+// A region that relays also sends bulletins, about other regions' removals and listed scores. A
+// bulletin asks what the peer holds, and only carries what the peer has said that it's behind on.
 import bytes { Bytes }
 import ./board { Board }
+import ./relay { Archive, Holding, Ledger, Parcel, Topic, next_parcel, topic_of }
 import ./rules { is_struck_out, is_top_list }
 import ./scores { Fact, Player, Removal, Score, TopSize }
 
@@ -19,6 +23,12 @@ pub data Offer {
 Offer is Bytes
 
 pub spec fn Offer.has(self, fact: Fact) -> Bool { is_among(fact, @removals, @scores) }
+
+fn Offer.parcels(self, from: Size) -> List<Parcel> {
+  facts = @removals.map(removal => Fact.removal(removal))
+  @scores.map(score => Parcel { topic: topic_of(score), first: 0, facts: [:score(score)] })
+    + [Parcel { topic: :removals(from), first: @first_removal, facts }]
+}
 
 // Says what a region has saved of its peer's. That stays true for good, so a receipt may be late or
 // repeated, or outlive a restart.
@@ -34,6 +44,7 @@ pub data Disk {
   scores: List<Score> = [],      // Recorded here, in order of serial.
   removals: List<Removal> = [],  // Decided here.
   received: List<Fact> = [],
+  archive: Archive = Archive.new(),  // What it has received, by topic, if it relays.
 }
 
 spec fn Disk.has(self, fact: Fact) -> Bool {
@@ -51,8 +62,10 @@ pub spec fn Confirmed.covers(self, receipt: Receipt) -> Bool {
 pub type Region {
   pub readonly id: Size,
   pub readonly top_size: TopSize,
+  pub readonly relays: Bool,
   pub readonly disk: Disk,
   pub readonly confirmed: List<Confirmed>,  // By peer.
+  pub readonly ledger: Ledger,
   board: Board,
 }
   // All that it knows is on its disk.
@@ -133,12 +146,20 @@ pub proof fn Region.is_right(self) {
   @board.is_right(@top_size)
 }
 
-pub fn Region.new(id: Size, region_count: Size, top_size: TopSize) -> Region {
+pub fn Region.new(id: Size, region_count: Size, top_size: TopSize, relays: Bool = false) -> Region {
   claim (result.id, result.top_size, result.confirmed.size) == (id, top_size, region_count)
   claim result.facts().is_empty() and result.disk == Disk {} and result.has_no_receipts()
 
   confirmed = List.filled(region_count, Confirmed {})
-  Region { id, top_size, disk: Disk {}, confirmed, board: Board.new() }
+  Region {
+    id,
+    top_size,
+    relays,
+    disk: Disk {},
+    confirmed,
+    ledger: Ledger(region_count),
+    board: Board.new(),
+  }
 }
 
 pub fn Region.top(self) -> List<Score> {
@@ -206,7 +227,7 @@ fn Region.offer_for(self, peer: Size, listed: [Score]) -> Offer? {
   Offer { scores, removals, first_removal: confirmed.removal_count }
 }
 
-pub fn Region.accept(edit self, offer: Offer) -> Receipt {
+pub fn Region.accept(edit self, from: Size, offer: Offer) -> Receipt {
   claim every fact: Fact { @knows(fact) == ((old self).knows(fact) or offer.has(fact)) }
   claim @disk.scores == old @disk.scores and @disk.removals == old @disk.removals
   claim identical(@confirmed, old @confirmed)
@@ -215,6 +236,9 @@ pub fn Region.accept(edit self, offer: Offer) -> Receipt {
   facts = facts_of(offer.removals, offer.scores)
   @disk.received.extend(facts)
   @board.learn_all(facts)
+  if @relays {
+    for parcel in offer.parcels(from) { @disk.archive.file(parcel) }
+  }
 
   Receipt {
     serials: offer.scores.map(score => score.serial),
@@ -242,12 +266,56 @@ pub fn Region.confirm(edit self, peer: Size, receipt: Receipt) {
   confirmed.removal_count = max(confirmed.removal_count, receipt.removal_count)
 }
 
+// The bulletin for each region, by its id, which is empty where there's nothing to send.
+pub fn Region.bulletins(self) -> List<List<Parcel>> {
+  topics = @news()
+  List.filled_by(@confirmed.size, peer => topics.filter_map(topic => @parcel_for(peer, topic)))
+}
+
+// The topics that it passes on: the scores on its list, and every removal that it has heard of.
+fn Region.news(self) -> List<Topic> {
+  listed = @top().map(score => topic_of(score))
+  removals = List.filled_by(@confirmed.size, source => Topic.removals(source))
+  (listed + removals).filter(topic => @disk.archive.count(topic) > 0)
+}
+
+fn Region.parcel_for(self, peer: Size, topic: Topic) -> Parcel? {
+  if peer == @id or peer == topic.source() { return none }
+  next_parcel(topic, @disk.archive.facts(topic), @ledger.progress(topic, peer))
+}
+
+// Saves what's new in a bulletin, and returns the answer to it.
+pub fn Region.read_bulletin(edit self, from: Size, parcels: [Parcel]) -> List<Holding> {
+  for parcel in parcels { @read_parcel(from, parcel) }
+
+  parcels.map(parcel => Holding {
+    topic: parcel.topic,
+    offered: parcel.end(),
+    held: @disk.archive.count(parcel.topic),
+  })
+}
+
+fn Region.read_parcel(edit self, from: Size, parcel: Parcel) {
+  if @disk.archive.file(parcel) {
+    @disk.received.extend(parcel.facts)
+    @board.learn_all(parcel.facts)
+  }
+
+  // It shows what its sender holds, so there's no need to ask.
+  @ledger.note(from, Holding { topic: parcel.topic, offered: 0, held: parcel.end() })
+}
+
+pub fn Region.note_answer(edit self, peer: Size, holdings: [Holding]) {
+  for holding in holdings { @ledger.note(peer, holding) }
+}
+
 // Loses everything in memory, and starts again from the disk.
 pub fn Region.restart(edit self) {
   claim every fact: Fact { @knows(fact) == (old self).knows(fact) }
   claim @disk == old @disk and @has_no_receipts()
 
   @confirmed = List.filled(@confirmed.size, Confirmed {})
+  @ledger = Ledger(@confirmed.size)
   @board = board_from(@disk)
 }
 

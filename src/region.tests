@@ -6,7 +6,7 @@ fn new_pair() -> (Region, Region) { (Region(0, 2, top_size: 1), Region(1, 2, top
 // Delivers an offer and its receipt, and returns the scores that were sent.
 fn send(edit from: Region, edit to: Region) -> List<Score> {
   offer = from.offers()[to.id] else return []
-  from.confirm(to.id, to.accept(offer))
+  from.confirm(to.id, to.accept(from.id, offer))
   offer.scores
 }
 
@@ -72,7 +72,7 @@ test "a lost offer is repeated, but not a score that has been beaten since" {
 test "a late receipt confirms nothing newer, and undoes nothing" {
   var (east, west) = new_pair()
   east.remove(:remove_player(ann))
-  late = west.accept(east.offers()[west.id] else panic("there's a removal to offer"))
+  late = west.accept(east.id, east.offers()[west.id] else panic("there's a removal to offer"))
   east.remove(:remove_player(bob))
   east.confirm(west.id, late)
   expect east.offers()[west.id]?.removals == [Removal.remove_player(bob)]
@@ -96,4 +96,44 @@ test "a restart keeps held-back scores, removals and serials" {
   east.restart()
   expect east.top() == [hidden]
   expect east.record(ann, 1, time: 3).serial == 3
+}
+
+// Three relaying regions whose lists have one place.
+fn new_trio() -> (Region, Region, Region) { (new_carrier(0), new_carrier(1), new_carrier(2)) }
+
+fn new_carrier(id: Size) -> Region { Region(id, 3, top_size: 1, relays: true) }
+
+// Delivers a bulletin and its answer, and returns the facts that were sent.
+fn pass_on(edit from: Region, edit to: Region) -> List<Fact> {
+  parcels = from.bulletins()[to.id]
+  from.note_answer(to.id, to.read_bulletin(from.id, parcels))
+  parcels.flat_map(parcel => parcel.facts)
+}
+
+test "a carrier asks first, and passes on only what the peer lacks" {
+  var (east, west, south) = new_trio()
+  east.remove(:remove_player(bob))
+  _ = send(edit east, edit south)
+  east.remove(:remove_player(cy))
+  score = east.record(ann, 10, time: 0)
+  _ = send(edit east, edit west)
+  if each(false, true) { west.restart() }
+
+  expect west.bulletins()[east.id].is_empty()
+  expect pass_on(edit west, edit south).is_empty()
+  expect pass_on(edit west, edit south) == [Fact.score(score), Fact.removal(:remove_player(cy))]
+  expect south.top() == [score]
+  expect (west.bulletins() + south.bulletins()).all(parcels => parcels.is_empty())
+}
+
+test "a received score is passed on only while it's on the carrier's list" {
+  var (east, west, south) = new_trio()
+  fair = east.record(ann, 10, time: 0)
+  _ = send(edit east, edit west)
+  _ = pass_on(edit west, edit south)
+  cheat = west.record(bob, 99, time: 1)
+  expect west.bulletins()[south.id].is_empty()
+
+  west.remove(:disqualify(cheat))
+  expect pass_on(edit west, edit south) == [Fact.score(fair)]
 }

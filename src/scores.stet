@@ -8,7 +8,7 @@ pub data Score {
   player: Player,
   points: Int,
   time: Int,     // By its region's clock. It only breaks ties, so the clocks needn't agree.
-  region: Size,  // The region that recorded it, which is the only one that ever sends it.
+  region: Size,  // The region that recorded it.
   serial: Size,  // How many scores that region had recorded before it.
 }
 
