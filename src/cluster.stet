@@ -4,12 +4,13 @@ import bytes { Bytes }
 import ./ranking { Ranking }
 import ./reference
 import ./region { Offer, Receipt, Region }
+import ./relay { Holding, Parcel }
 import ./rules { accounts_for, beats, is_in_order, is_top_list, is_valid }
 import ./scores { Fact, Player, Removal, Score, TopSize }
 
 part proofs/agreement, proofs/settling
 
-pub type Body = offer(Offer) | receipt(Receipt)
+pub type Body = offer(Offer) | receipt(Receipt) | bulletin(List<Parcel>) | answer(List<Holding>)
 pub data Message { from: Size, to: Size, body: Body }
 
 Message is Bytes
@@ -29,6 +30,7 @@ pub spec data Tally { count: Int }
 
 pub type Cluster {
   pub readonly top_size: TopSize,
+  pub readonly relays: Bool,
   pub readonly regions: List<Region>,
   pub readonly in_flight: List<Packet> = [],
   // How many messages have arrived, once or more.
@@ -129,15 +131,19 @@ spec fn is_truthful(message: Message, regions: [Region]) -> Bool {
       }
     :receipt(receipt) =>
       has_scores(from, to, receipt.serials) and has_removals(from, to, receipt.removal_count)
+    :bulletin(parcels) => from.relays
+      and every parcel in parcels { from.disk.archive.holds(parcel) }
+    :answer(holdings) => from.relays
+      and every holding in holdings { holding.held <= from.disk.archive.count(holding.topic) }
   }
 }
 
-pub fn Cluster.new(region_count: Size, top_size: TopSize) -> Cluster {
+pub fn Cluster.new(region_count: Size, top_size: TopSize, relays: Bool = false) -> Cluster {
   claim result.regions.size == region_count and result.top_size == top_size
   claim result.history.is_empty() and result.in_flight.is_empty()
 
-  regions = List.filled_by(region_count, id => Region(id, region_count, top_size))
-  Cluster { top_size, regions }
+  regions = List.filled_by(region_count, id => Region(id, region_count, top_size, relays))
+  Cluster { top_size, relays, regions }
 }
 
 pub fn Cluster.record(edit self, region: Size, player: Player, points: Int, time: Int) -> Score {
@@ -201,6 +207,19 @@ pub fn Cluster.send_offers(edit self, from: Size) -> List<Message> {
   sent
 }
 
+// Sends a bulletin to each peer that needs one, and returns those messages.
+pub fn Cluster.send_bulletins(edit self, from: Size) -> List<Message> {
+  require from < @regions.size
+
+  var sent = List<Message>()
+  for to, parcels in take @regions[from].bulletins() {
+    if not parcels.is_empty() { sent.push(Message { from, to, body: :bulletin(parcels) }) }
+  }
+
+  @in_flight.append(sent.map(message => Packet { message }))
+  sent
+}
+
 // Returns the reply that was sent, if any. The message stays in flight until it's dropped.
 pub fn Cluster.deliver(edit self, index: Size) -> Message? {
   require index < @in_flight.size
@@ -248,18 +267,22 @@ pub fn Cluster.deliver(edit self, index: Size) -> Message? {
   Packet { message, has_arrived } = @in_flight[index]
   if not has_arrived { @arrived = proof_only(Tally { count: @arrived.count + 1 }) }
   @in_flight[index].has_arrived = true
-  match message.body {
-    :offer(offer) => {
-      receipt = @regions[message.to].accept(message.from, offer)
-      reply = Message { from: message.to, to: message.from, body: :receipt(receipt) }
-      @in_flight.push(Packet { message: reply })
-      reply
-    }
+  body: Body = match message.body {
+    :offer(offer) => :receipt(@regions[message.to].accept(message.from, offer))
+    :bulletin(parcels) => :answer(@regions[message.to].read_bulletin(message.from, parcels))
     :receipt(receipt) => {
       @regions[message.to].confirm(message.from, receipt)
-      none
+      return none
+    }
+    :answer(holdings) => {
+      @regions[message.to].note_answer(message.from, holdings)
+      return none
     }
   }
+
+  reply = Message { from: message.to, to: message.from, body }
+  @in_flight.push(Packet { message: reply })
+  reply
 }
 
 // The last message takes the place of this one.

@@ -33,6 +33,11 @@ pub fn Archive.facts(self, topic: Topic) -> [Fact] {
 
 pub fn Archive.count(self, topic: Topic) -> Size { @facts(topic).size }
 
+pub spec fn Archive.holds(self, parcel: Parcel) -> Bool {
+  parcel.end() <= @count(parcel.topic)
+    and every i, fact in parcel.facts { @facts(parcel.topic)[parcel.first + i] == fact }
+}
+
 // Adds the facts that carry on from those it has, and returns true if there were any.
 pub fn Archive.file(edit self, parcel: Parcel) -> ignorable Bool {
   count = @count(parcel.topic)

@@ -22,6 +22,7 @@ pub data Plan {
   delay: Percent = 20,         // the percentage that wait for a later round
   repeat: Percent = 5,         // the percentage that arrive again
   seed: Int = 1,               // the same seed gives the same run
+  relay: Bool = false,         // let regions pass on each other's news
   brief: Bool = false,         // leave out the number of rounds and the traffic
 }
   where scores > 0 or (disqualify == 0 and remove == 0),
@@ -50,7 +51,7 @@ pub fn run(plan: Plan) -> Simulation {
 
   var season = Season {
     plan,
-    simulation: Simulation(plan.regions, plan.top, plan.seed),
+    simulation: Simulation(plan.regions, plan.top, plan.seed, plan.relay),
     rng: random.stream(plan.seed, 1),
     running: List.filled_by(plan.regions, region => region),
   }

@@ -28,6 +28,7 @@ test "a season does all that was planned, and ends with the right lists" (
     delay: chance,
     repeat: chance,
     seed,
+    relay: each(false, true),
   }
 
   outcome = run(plan)

@@ -103,11 +103,16 @@ spec fn Simulation.is_silent_since(self, earlier: Simulation) -> Bool {
   @traffic.sent == earlier.traffic.sent and @cluster.in_flight == earlier.cluster.in_flight
 }
 
-pub fn Simulation.new(region_count: RegionCount, top_size: TopSize, seed: Int) -> Simulation {
+pub fn Simulation.new(
+  region_count: RegionCount,
+  top_size: TopSize,
+  seed: Int,
+  relays: Bool = false,
+) -> Simulation {
   claim result.cluster.regions.size == region_count and result.cluster.top_size == top_size
   claim result.cluster.history.is_empty()
 
-  Simulation { cluster: Cluster(region_count, top_size), rng: random.new(seed) }
+  Simulation { cluster: Cluster(region_count, top_size, relays), rng: random.new(seed) }
 }
 
 pub fn Simulation.is_running(self, region: Size) -> Bool { @outages.is_running(region) }
@@ -156,7 +161,8 @@ pub fn Simulation.mend(edit self, a: Size, b: Size) {
   @outages.mend(a, b)
 }
 
-// Each running region makes its offers, and the network does what it will with every message.
+// Each running region sends its offers and bulletins, and the network does what it will with every
+// message.
 pub fn Simulation.run_round(edit self) {
   spec left = (old @cluster).exchanges_left()
 
@@ -183,6 +189,7 @@ pub fn Simulation.run_round(edit self) {
   spec start = @cluster
   @rounds += 1
   @send_all_offers()
+  if @cluster.relays { @send_all_bulletins() }
   spec posted = @cluster
   @carry_messages()
   proof @cluster.nears_settling(start)
@@ -193,7 +200,7 @@ pub fn Simulation.run_round(edit self) {
   }
 }
 
-// Runs rounds until the regions that can reach each other have nothing left to offer.
+// Runs rounds until the regions that can reach each other have nothing left to send.
 pub fn Simulation.settle(edit self) {
   claim if @is_all_up() { @cluster.has_settled() }
 
@@ -232,6 +239,16 @@ fn Simulation.send_offers(edit self, from: Size) {
 
   for message in @cluster.send_offers(from) { @traffic.note_sent(message) }
   @traffic.note_offers_done(from, recorded: @cluster.regions[from].disk.scores.size)
+}
+
+fn Simulation.send_all_bulletins(edit self) {
+  for from in 0..@cluster.regions.size {
+    if @is_running(from) { @send_bulletins(from) }
+  }
+}
+
+fn Simulation.send_bulletins(edit self, from: Size) {
+  for message in @cluster.send_bulletins(from) { @traffic.note_sent(message) }
 }
 
 fn Simulation.carry_messages(edit self) {
@@ -303,8 +320,20 @@ fn Simulation.can_make_progress(self) -> Bool {
   claim if @is_all_up() { result == not @cluster.has_settled() }
   claim Ranking.top.calls.size <= @cluster.regions.size
 
+  @has_offer_due() or (@cluster.relays and @has_bulletin_due())
+}
+
+fn Simulation.has_offer_due(self) -> Bool {
   any from, sender in @cluster.regions {
     @is_running(from)
       and any to, offer in sender.offers() { offer is not none and @outages.can_reach(from, to) }
+  }
+}
+
+fn Simulation.has_bulletin_due(self) -> Bool {
+  any from, sender in @cluster.regions {
+    @is_running(from) and any to, parcels in sender.bulletins() {
+      not parcels.is_empty() and @outages.can_reach(from, to)
+    }
   }
 }

@@ -150,3 +150,20 @@ test "without faults, two rounds do all that can be done, whatever is down" (
     expect not calm.can_make_progress() and calm.cluster.in_flight.is_empty()
   }
 }
+
+test "news is relayed down a chain whatever the network does, after its source has stopped" (
+  faults: Faults,
+  seed: Int,
+) {
+  var simulation = Simulation(4, top_size: 1, seed: seed, relays: true)
+  for (a, b) in [(0, 2), (0, 3), (1, 3)] { simulation.cut(a, b) }
+  _ = simulation.record(3, ann, 99, time: 0)
+  fair = simulation.record(0, bob, 10, time: 1)
+  simulation.remove(0, :remove_player(ann))
+  simulation.run_round()
+  simulation.stop(0)
+  simulation.restart(1)
+  simulation.faults = faults
+  simulation.settle()
+  expect simulation.tops().all(top => top == [fair])
+}

@@ -22,12 +22,26 @@ pub fn Traffic.new() -> Traffic { Traffic {} }
 pub fn Traffic.note_sent(edit self, message: Message) {
   @messages += 1
   @sent.bytes += bytes.encode(message).size
-  :offer(offer) = message.body else return
-  @sent.scores += offer.scores.size
-  @sent.removals += offer.removals.size
-  for score in offer.scores {
-    if @shared.add(score) and @was_passed_over(score) { @released += 1 }
+  match message.body {
+    :offer(offer) => {
+      @sent.removals += offer.removals.size
+      for score in offer.scores { @note_score(score) }
+    }
+    :bulletin(parcels) => for parcel in parcels {
+      for fact in parcel.facts {
+        match fact {
+          :score(score) => @note_score(score)
+          :removal(_) => @sent.removals += 1
+        }
+      }
+    }
+    :receipt(_) | :answer(_) => {}
   }
+}
+
+fn Traffic.note_score(edit self, score: Score) {
+  @sent.scores += 1
+  if @shared.add(score) and @was_passed_over(score) { @released += 1 }
 }
 
 pub fn Traffic.note_lost(edit self) { @lost += 1 }

@@ -66,3 +66,24 @@ test "full replication sends each fact to each other region" {
   expect full_replication(history, 1) == Volume {}
   expect full_replication([], 4) == Volume {}
 }
+
+test "relayed news counts as any other does, and a question only as a message and its bytes" {
+  var simulation = Simulation(3, top_size: 1, seed: 1, relays: true)
+  score = simulation.record(0, ann, 99, time: 0)
+  simulation.remove(0, :remove_player(bob))
+  simulation.cut(0, 2)
+  simulation.run_round()
+  simulation.stop(0)
+  offered = simulation.traffic
+  expect (offered.sent.scores, offered.sent.removals, offered.messages) == (2, 2, 3)
+
+  simulation.run_round()
+  asked = simulation.traffic
+  expect (asked.sent.scores, asked.sent.removals, asked.messages) == (2, 2, 5)
+  expect asked.sent.bytes > offered.sent.bytes
+
+  simulation.settle()
+  relayed = simulation.traffic
+  expect (relayed.sent.scores, relayed.sent.removals, relayed.messages) == (3, 3, 7)
+  expect relayed.shared == Set.of([score]) and relayed.released == 0
+}

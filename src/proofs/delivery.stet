@@ -34,6 +34,7 @@ spec fn has_acted_on(cluster: Cluster, message: Message) -> Bool {
     :receipt(receipt) => cluster.regions.get(message.to) is some(region)
       and region.confirmed.get(message.from) is some(confirmed)
       and confirmed.covers(receipt)
+    :bulletin(_) | :answer(_) => true  // They're no part of an exchange of offers.
   }
 }
 
