@@ -14,6 +14,7 @@ type Command =
 data Scenario {
   file: cli.FileOrDash,  // the scenario, or - for standard input
   seed: Int = 1,         // chooses which messages are lost, late or repeated
+  relay: Bool,           // let regions pass on each other's news
   brief: Bool,           // leave out the number of rounds and the traffic
 }
 
@@ -32,7 +33,7 @@ fn simulate_season(plan: season.Plan) -> Text {
 fn play_scenario(scenario: Scenario) -> Text {
   input = io.reader_or_stdin(scenario.file.path()).read_all()
   text = input.into_text() else fail NotText {}
-  script.play(text, scenario.seed, brief: scenario.brief)
+  script.play(text, scenario.seed, relays: scenario.relay, brief: scenario.brief)
 }
 
 fn main() -> u8 {

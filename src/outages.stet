@@ -39,6 +39,33 @@ pub fn Outages.can_reach(self, from: Size, to: Size) -> Bool {
   @is_running(to) and not @cut_links.has(link(from, to))
 }
 
+// The running regions, sorted into those that uncut links join, directly or through one another.
+// Each group is in order, and the groups are in the order of their first members.
+pub fn Outages.groups(self, region_count: Size) -> List<List<Size>> {
+  var groups = List<List<Size>>()
+  for region in 0..region_count {
+    if @is_running(region) and not groups.any(group => group.has(region)) {
+      groups.push(@group_of(region, region_count))
+    }
+  }
+
+  groups
+}
+
+fn Outages.group_of(self, region: Size, region_count: Size) -> List<Size> {
+  var members = Set.of([region]), visited = 0
+  while visited < members.size {
+    member = members.key_at(visited)
+    for peer in 0..region_count {
+      if @can_reach(member, peer) { members.add(peer) }
+    }
+
+    visited += 1
+  }
+
+  members.keys().sorted()
+}
+
 pub fn Outages.stop(edit self, region: Size) {
   claim every id: Size {
     @is_stopped(id) == (id == region or (old self).is_stopped(id))

@@ -55,7 +55,7 @@ pub fn leaderboards(
     rows.push(row)
   }
 
-  unicode.format_table(rows, [:right]) + verdict(simulation, differing, brief)
+  unicode.format_table(rows, [:right]) + verdict(simulation, region_names, differing, brief)
 }
 
 fn longest(columns: [List<Score>]) -> Size {
@@ -64,14 +64,33 @@ fn longest(columns: [List<Score>]) -> Size {
   size
 }
 
-fn verdict(simulation: Simulation, differing: Int, brief: Bool) -> Text {
+fn verdict(simulation: Simulation, region_names: [Text], differing: Int, brief: Bool) -> Text {
   when = if brief { "" } else { " after {simulation.rounds.with_noun("round", "rounds")}" }
-  if not simulation.cluster.is_settled() {
-    return "Not settled{when}. Lists that differ from all valid scores: {differing}.\n"
+  wrong = "Lists that differ from all valid scores: {differing}.\n"
+  match settlement_of(simulation) {
+    :unsettled => "Not settled{when}. {wrong}"
+    :in_groups(groups) => {
+      names = groups.map(group => group.map(id => region_names[id]).join(" "))
+      "Settled in groups{when}: {names.join(" | ")}. {wrong}"
+    }
+    :everywhere => {
+      if differing > 0 { panic("exchanges have settled on a wrong list") }
+      "Settled{when}. Every list equals the one from all valid scores.\n"
+    }
+  }
+}
+
+type Settlement = unsettled | in_groups(List<List<Size>>) | everywhere
+
+fn settlement_of(simulation: Simulation) -> Settlement {
+  Simulation { cluster, outages, .. } = simulation
+  if not cluster.relays {
+    return if cluster.is_settled() { :everywhere } else { :unsettled }
   }
 
-  if differing > 0 { panic("exchanges have settled on a wrong list") }
-  "Settled{when}. Every list equals the one from all valid scores.\n"
+  groups = outages.groups(cluster.regions.size)
+  if groups.is_empty() or simulation.can_make_progress() { return :unsettled }
+  if groups[0].size == cluster.regions.size { :everywhere } else { :in_groups(groups) }
 }
 
 // What follows the last lists.

@@ -54,3 +54,12 @@ test "the traffic is compared with copying everything" {
 
     """
 }
+
+test "groups are named, after the number of rounds" {
+  var simulation = Simulation(2, top_size: 1, seed: 1, relays: true)
+  _ = simulation.record(0, ann, 5, time: 0)
+  simulation.cut(0, 1)
+  simulation.run_round()
+  expect boards(simulation).lines().last()
+    == "Settled in groups after 1 round: east | west. Lists that differ from all valid scores: 1."
+}

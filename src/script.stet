@@ -59,7 +59,7 @@ spec fn Stage.has_played(self, instructions: [Line]) -> Bool {
 }
 
 // Returns what the scenario shows, followed by the final lists and, unless it's brief, the traffic.
-pub fn play(script: Str, seed: Int, brief: Bool = false) -> Text {
+pub fn play(script: Str, seed: Int, relays: Bool = false, brief: Bool = false) -> Text {
   var lines = List<Line>()
   for index, text in script.lines() {
     words = words_before_comment(text)
@@ -69,7 +69,7 @@ pub fn play(script: Str, seed: Int, brief: Bool = false) -> Text {
   end = Line { number: script.lines().size + 1, words: [] }
   regions = read_regions(lines.get(0) else end)
   top_size = read_top_size(lines.get(1) else end)
-  var stage = perform_all(regions, top_size, lines[2..], seed, brief)
+  var stage = perform_all(regions, top_size, lines[2..], seed, relays, brief)
   stage.show("At the end")
   stage.shown.join("\n") + report.ending(stage.simulation, brief)
 }
@@ -79,11 +79,12 @@ fn perform_all(
   top_size: TopSize,
   instructions: [Line],
   seed: Int,
+  relays: Bool,
   brief: Bool,
 ) -> Stage {
   claim if succeeds { result.has_played(instructions) }
 
-  var stage = Stage { simulation: Simulation(regions.size, top_size, seed), regions, brief }
+  var stage = Stage { simulation: Simulation(regions.size, top_size, seed, relays), regions, brief }
   for at, line in instructions {
     invariant stage.has_played(instructions[..at])
 

@@ -316,7 +316,8 @@ fn Simulation.drop(edit self, index: Size) {
 
 fn Simulation.happens(edit self, chance: Percent) -> Bool { @rng.below(100) < chance }
 
-fn Simulation.can_make_progress(self) -> Bool {
+// True if a running region has something to send over a working link.
+pub fn Simulation.can_make_progress(self) -> Bool {
   claim if @is_all_up() { result == not @cluster.has_settled() }
   claim Ranking.top.calls.size <= @cluster.regions.size
 
