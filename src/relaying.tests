@@ -1,0 +1,123 @@
+// Random runs of five regions that relay.
+import ./reference
+import ./scores { Fact, Player }
+import ./simulation { Faults, Simulation }
+
+const region_count = 5
+
+type Place = Int where 0 <= it < region_count
+type Few = Int where 0 <= it <= 2
+
+type Play =
+  | record(Place, player: Place, points: Few)
+  | disqualify(Place, pick: u8)
+  | remove_player(Place, player: Few)
+  | round
+  | settle
+
+type Step = play(Play) | stop(Place) | restart(Place) | cut(Place, Place) | mend(Place, Place)
+
+fn Simulation.play(edit self, play: Play) {
+  match play {
+    :record(region, player, points) => if @is_running(region) {
+      _ = @record(region, Player(player), points, time: 0)
+    }
+    :disqualify(region, pick) => if @is_running(region)
+        and @cluster.history.get(pick % max(@cluster.history.size, 1)) is some(:score(hit)) {
+      @remove(region, :disqualify(hit))
+    }
+    :remove_player(region, player) => if @is_running(region) {
+      @remove(region, :remove_player(Player(player)))
+    }
+    :round => @run_round()
+    :settle => @settle()
+  }
+}
+
+fn Simulation.take_step(edit self, step: Step) {
+  match step {
+    :play(play) => @play(play)
+    :stop(region) => @stop(region)
+    :restart(region) => @restart(region)
+    :cut(a, b) => @cut(a, b)
+    :mend(a, b) => @mend(a, b)
+  }
+}
+
+// Only neighbors are linked at first, so that most news has to be relayed.
+fn new_chain(size: Few, faults: (Few, Few, Few), seed: Int) -> Simulation {
+  var simulation = Simulation(region_count, top_size: size + 1, seed: seed, relays: true)
+  simulation.faults = Faults { loss: 30 * faults.0, delay: 30 * faults.1, repeat: 30 * faults.2 }
+  for a in 0..region_count {
+    _ = simulation.record(a, Player(a), 1, time: 0)
+    for b in a + 2..region_count { simulation.cut(a, b) }
+  }
+
+  simulation
+}
+
+// All that's on these regions' disks.
+fn Simulation.held_by(self, group: [Size]) -> List<Fact> {
+  group.flat_map(id => {
+    disk = @cluster.regions[id].disk
+    disk.received
+      + disk.scores.map(score => Fact.score(score))
+      + disk.removals.map(removal => Fact.removal(removal))
+  })
+}
+
+test "whenever exchanges have settled, each group shows the list for all that its members hold" (
+  steps: List<Step>,
+  size: Few,
+  faults: (Few, Few, Few),
+  seed: Int,
+) {
+  var simulation = new_chain(size, faults, seed)
+  for step in steps + [:play(:settle)] {
+    simulation.take_step(step)
+    if simulation.can_make_progress() { continue }
+
+    for group in simulation.outages.groups(region_count) {
+      facts = if group.size == region_count {
+        simulation.cluster.history
+      } else {
+        simulation.held_by(group)
+      }
+
+      expected = reference.top_list(facts, size + 1)
+      expect group.all(id => simulation.cluster.regions[id].top() == expected)
+    }
+  }
+}
+
+test "once exchanges have settled and the last message is gone, no message arrives" (
+  steps: List<Step>,
+  size: Few,
+  faults: (Few, Few, Few),
+  seed: Int,
+) {
+  var simulation = new_chain(size, faults, seed)
+  for step in steps { simulation.take_step(step) }
+  simulation.faults = Faults {}
+  simulation.run_round()
+  simulation.settle()
+
+  // With no faults, a message is lost only if its link isn't working.
+  arrived = simulation.traffic.messages - simulation.traffic.lost
+  for _ in 0..3 { simulation.run_round() }
+  expect simulation.traffic.messages - simulation.traffic.lost == arrived
+}
+
+test "with nothing going wrong, relaying sends no more scores or removals" (
+  plays: List<Play>,
+  size: Few,
+) {
+  var direct = Simulation(region_count, top_size: size + 1, seed: 1)
+  var relayed = Simulation(region_count, top_size: size + 1, seed: 1, relays: true)
+  for play in plays + [:settle] {
+    direct.play(play)
+    relayed.play(play)
+    expect relayed.traffic.sent.scores == direct.traffic.sent.scores
+    expect relayed.traffic.sent.removals == direct.traffic.sent.removals
+  }
+}
