@@ -268,7 +268,9 @@ pub fn Region.confirm(edit self, peer: Size, receipt: Receipt) {
 
 // The bulletin for each region, by its id, which is empty where there's nothing to send.
 pub fn Region.bulletins(self) -> List<List<Parcel>> {
-  topics = @news()
+  // A list can be long, so what every peer holds is left out once, and not for each of them.
+  topics =
+    @news().filter(topic => not @ledger.has_spread(topic, @disk.archive.count(topic), carrier: @id))
   List.filled_by(@confirmed.size, peer => topics.filter_map(topic => @parcel_for(peer, topic)))
 }
 

@@ -64,6 +64,14 @@ pub fn Ledger.progress(self, topic: Topic, peer: Size) -> Progress {
   if @by_topic.get(topic) is some(peers) { peers[peer] } else { Progress {} }
 }
 
+// True if every region has said that it holds this many of a topic's facts, apart from their source
+// and the carrier that wants to know.
+pub fn Ledger.has_spread(self, topic: Topic, count: Size, carrier: Size) -> Bool {
+  peers = @by_topic.get(topic) else return false
+  source = topic.source()
+  every peer, progress in peers { progress.held >= count or peer == carrier or peer == source }
+}
+
 pub fn Ledger.note(edit self, peer: Size, holding: Holding) {
   edit peers =
     @by_topic.get_or_insert_by(holding.topic, () => List.filled(@region_count, Progress {}))
