@@ -4,11 +4,11 @@ import bytes { Bytes }
 import ./ranking { Ranking }
 import ./reference
 import ./region { Offer, Receipt, Region }
-import ./relay { Holding, Parcel }
+import ./relay { Archive, Holding, Parcel, Topic, topic_of }
 import ./rules { accounts_for, beats, is_in_order, is_top_list, is_valid }
 import ./scores { Fact, Player, Removal, Score, TopSize }
 
-part proofs/agreement, proofs/settling
+part proofs/agreement, proofs/filing, proofs/settling
 
 pub type Body = offer(Offer) | receipt(Receipt) | bulletin(List<Parcel>) | answer(List<Holding>)
 pub data Message { from: Size, to: Size, body: Body }
@@ -20,6 +20,14 @@ pub spec fn Message.is_reply_to(self, sent: Message) -> Bool {
     and sent.body is :offer(offer)
     and @body is :receipt(receipt)
     and receipt.answers(offer)
+}
+
+pub spec fn Message.has(self, fact: Fact) -> Bool {
+  match @body {
+    :offer(offer) => offer.has(fact)
+    :bulletin(parcels) => parcels.any(parcel => parcel.facts.has(fact))
+    :receipt(_) | :answer(_) => false
+  }
 }
 
 // A message that's in flight. If it has arrived already, what's left in flight is a repeat.
@@ -40,6 +48,7 @@ pub type Cluster {
 }
   claim every id, region in @regions {
     (region.id, region.top_size, region.confirmed.size) == (id, @top_size, @regions.size)
+      and region.relays == @relays
   }
   // No region makes anything up.
   claim every region in @regions {
@@ -58,6 +67,19 @@ pub type Cluster {
         and has_removals(@regions[peer], sender, confirmed.removal_count)
     }
   }
+  claim every carrier in @regions {
+    every peer, region in @regions {
+      every topic: Topic {
+        carrier.ledger.held(topic, peer) <= region.disk.archive.count(topic)
+      }
+    }
+  }
+  // However far news has come, it's what its source has.
+  claim every region in @regions { is_faithful(region.disk.archive, @regions) }
+  // A region that relays can pass on all that it has received.
+  claim if @relays {
+    every region in @regions { has_filed_all(region) }
+  }
   claim every packet in @in_flight { is_truthful(packet.message, @regions) }
   // Whatever happens next, no region forgets anything.
   claim every method {
@@ -73,8 +95,21 @@ pub type Cluster {
       }
     }
   }
+  // Nor does a bulletin.
+  claim every method {
+    every packet in @in_flight {
+      if packet.message.body is :bulletin(parcels) and not (old self).carries(packet.message) {
+        every parcel in parcels {
+          @regions[packet.message.from].should_relay(packet.message.to, parcel)
+        }
+      }
+    }
+  }
   claim every method except [restart] {
     every id, region in @regions { region.keeps_receipts_of((old @regions)[id]) }
+  }
+  claim every method except [restart] {
+    every id, region in @regions { region.ledger.extends((old @regions)[id].ledger) }
   }
 
 pub spec fn Cluster.carries(self, message: Message) -> Bool {
@@ -92,7 +127,7 @@ pub spec fn Cluster.differs_only_in(self, id: Size, earlier: Cluster) -> Bool {
 
 // True if nothing has happened since then but messages: no score, no removal and no restart.
 pub spec fn Cluster.continues(self, earlier: Cluster) -> Bool {
-  (@top_size, @regions.size) == (earlier.top_size, earlier.regions.size)
+  (@top_size, @relays, @regions.size) == (earlier.top_size, earlier.relays, earlier.regions.size)
     and @history == earlier.history
     and every id, region in @regions {
       region.follows(earlier.regions[id])
@@ -118,6 +153,34 @@ spec fn has_scores(peer: Region, home: Region, serials: [Size]) -> Bool {
 spec fn has_removals(peer: Region, home: Region, count: Int) -> Bool {
   count <= home.disk.removals.size
     and every i in 0..count { peer.knows(:removal(home.disk.removals[i])) }
+    and if peer.relays { count <= peer.disk.archive.count(:removals(home.id)) }
+}
+
+// True if the topic's source has this fact at this place.
+spec fn is_original(fact: Fact, topic: Topic, at: Int, regions: [Region]) -> Bool {
+  home = regions.get(topic.source()) else return false
+  match fact {
+    :score(score) => topic == topic_of(score) and at == 0 and home.has_recorded(score)
+    :removal(removal) => topic is :removals(_) and home.disk.removals.get(at) == removal
+  }
+}
+
+spec fn is_faithful(archive: Archive, regions: [Region]) -> Bool {
+  every topic: Topic {
+    every at, fact in archive.facts(topic) { is_original(fact, topic, at, regions) }
+  }
+}
+
+spec fn has_filed_all(region: Region) -> Bool {
+  every fact: Fact {
+    if region.knows(fact) { region.is_source_of(fact) or region.disk.archive.has(fact) }
+  }
+}
+
+// The sender has the parcel's facts, and the receiver has those that come before them.
+spec fn can_pass(parcel: Parcel, from: Region, to: Region) -> Bool {
+  from.disk.archive.holds(parcel)
+    and (parcel.facts.is_empty() or parcel.first <= to.disk.archive.count(parcel.topic))
 }
 
 spec fn is_truthful(message: Message, regions: [Region]) -> Bool {
@@ -131,8 +194,7 @@ spec fn is_truthful(message: Message, regions: [Region]) -> Bool {
       }
     :receipt(receipt) =>
       has_scores(from, to, receipt.serials) and has_removals(from, to, receipt.removal_count)
-    :bulletin(parcels) => from.relays
-      and every parcel in parcels { from.disk.archive.holds(parcel) }
+    :bulletin(parcels) => from.relays and every parcel in parcels { can_pass(parcel, from, to) }
     :answer(holdings) => from.relays
       and every holding in holdings { holding.held <= from.disk.archive.count(holding.topic) }
   }
@@ -141,6 +203,7 @@ spec fn is_truthful(message: Message, regions: [Region]) -> Bool {
 pub fn Cluster.new(region_count: Size, top_size: TopSize, relays: Bool = false) -> Cluster {
   claim result.regions.size == region_count and result.top_size == top_size
   claim result.history.is_empty() and result.in_flight.is_empty()
+  claim result.relays == relays
 
   regions = List.filled_by(region_count, id => Region(id, region_count, top_size, relays))
   Cluster { top_size, relays, regions }
@@ -210,9 +273,25 @@ pub fn Cluster.send_offers(edit self, from: Size) -> List<Message> {
 // Sends a bulletin to each peer that needs one, and returns those messages.
 pub fn Cluster.send_bulletins(edit self, from: Size) -> List<Message> {
   require from < @regions.size
+  proved require @relays
+  claim every to in 0..@regions.size {
+    result.any(message => message.to == to) == not @regions[from].owes_nothing_to(to)
+  }
+
+  claim every message in result {
+    message.from == from
+      and message.body is :bulletin(parcels)
+      and not parcels.is_empty()
+      and every parcel in parcels { @regions[from].should_relay(message.to, parcel) }
+  }
+
+  claim identical(self, Cluster { ..old self, in_flight: @in_flight })
+  claim @in_flight == old @in_flight + result.map(message => Packet { message })
 
   var sent = List<Message>()
   for to, parcels in take @regions[from].bulletins() {
+    invariant every message in sent { message.to < to }
+
     if not parcels.is_empty() { sent.push(Message { from, to, body: :bulletin(parcels) }) }
   }
 
@@ -243,6 +322,23 @@ pub fn Cluster.deliver(edit self, index: Size) -> Message? {
       and result is none
   }
 
+  // The same goes for a bulletin and its answer.
+  claim if sent.body is :bulletin(parcels) {
+    (every fact: Fact {
+      @regions[sent.to].knows(fact)
+        == (receiver.knows(fact) or parcels.any(parcel => parcel.facts.has(fact)))
+    })
+      and result is some(reply)
+      and (reply.from, reply.to) == (sent.to, sent.from)
+      and reply.body is :answer(_)
+  }
+
+  claim if sent.body is :answer(holdings) {
+    @regions[sent.to].ledger.has_noted(sent.from, holdings, receiver.ledger)
+      and @regions[sent.to].facts() == receiver.facts()
+      and result is none
+  }
+
   claim @in_flight.size == old @in_flight.size + if result is none { 0 } else { 1 }
   claim if result is some(reply) { @in_flight.last() == Packet { message: reply } }
   claim every at, packet in old @in_flight {
@@ -253,10 +349,12 @@ pub fn Cluster.deliver(edit self, index: Size) -> Message? {
     == old @arrived.count + (old self).on_their_way() + if result is none { 0 } else { 1 }
   claim @continues(old self) and @differs_only_in(sent.to, old self)
 
-  // It only brings news of its sender.
+  // It only brings its sender's own news or, with relaying, news that its sender has heard.
   claim every fact: Fact {
     if @regions[sent.to].knows(fact) {
-      receiver.knows(fact) or @regions[sent.from].is_source_of(fact)
+      receiver.knows(fact)
+        or @regions[sent.from].is_source_of(fact)
+        or (@relays and (old @regions)[sent.from].knows(fact))
     }
   }
 
@@ -280,6 +378,7 @@ pub fn Cluster.deliver(edit self, index: Size) -> Message? {
     }
   }
 
+  proof files_message(message, old @regions, @regions[message.to])
   reply = Message { from: message.to, to: message.from, body }
   @in_flight.push(Packet { message: reply })
   reply
@@ -311,6 +410,27 @@ pub spec fn Cluster.has_settled(self) -> Bool {
   every from, sender in @regions {
     every to in 0..@regions.size { from == to or sender.is_done_with(to) }
   }
+}
+
+// True if one region has neither an offer nor a bulletin for the other.
+pub spec fn Cluster.has_nothing_for(self, from: Size, to: Size) -> Bool {
+  sender = @regions.get(from) else return false
+  (from == to or sender.is_done_with(to)) and if @relays { sender.owes_nothing_to(to) }
+}
+
+// Without relaying, this is the same as having settled.
+pub spec fn Cluster.has_nothing_to_send(self) -> Bool {
+  @has_settled()
+    and if @relays {
+      every sender in @regions {
+        every to in 0..@regions.size { sender.owes_nothing_to(to) }
+      }
+    }
+}
+
+// Each region goes through its list once for its offers, and once more for any bulletins.
+pub spec fn Cluster.passes_per_round(self) -> Int {
+  if @relays { 2 * @regions.size } else { @regions.size }
 }
 
 // Once exchanges settle, every region shows exactly the top list of all the valid scores.

@@ -10,6 +10,11 @@ pub spec fn Outages.is_cut(self, a: Size, b: Size) -> Bool {
   @cut_links.has((a, b)) or @cut_links.has((b, a))
 }
 
+// True if the link is working: both its ends are running, and it isn't cut.
+pub spec fn Outages.links(self, a: Size, b: Size) -> Bool {
+  not (@is_stopped(a) or @is_stopped(b) or @is_cut(a, b))
+}
+
 pub spec fn Outages.has_same_stops(self, other: Outages) -> Bool {
   identical(@stopped, other.stopped)
 }

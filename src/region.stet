@@ -24,10 +24,37 @@ Offer is Bytes
 
 pub spec fn Offer.has(self, fact: Fact) -> Bool { is_among(fact, @removals, @scores) }
 
-fn Offer.parcels(self, from: Size) -> List<Parcel> {
+// True if an offer from this region has the fact, and it belongs at this place in the topic.
+pub spec fn Offer.puts(self, from: Size, fact: Fact, topic: Topic, at: Int) -> Bool {
+  match fact {
+    :score(score) => topic == topic_of(score) and at == 0 and @scores.has(score)
+    :removal(removal) => topic == :removals(from) and @removals.get(at - @first_removal) == removal
+  }
+}
+
+// True if the archive has gained what's new in an offer from this region, and nothing else.
+pub spec fn Offer.is_filed(self, from: Size, earlier: Archive, now: Archive) -> Bool {
+  now.extends(earlier)
+    and (every score in @scores { now.count(topic_of(score)) > 0 })
+    and (earlier.count(:removals(from)) < @first_removal
+      or now.count(:removals(from)) >= @first_removal + @removals.size)
+    and every topic: Topic {
+      every at, fact in now.facts(topic) {
+        at < earlier.count(topic) or @puts(from, fact, topic, at)
+      }
+    }
+}
+
+fn Offer.file_in(self, edit archive: Archive, from: Size) {
+  claim @is_filed(from, old archive, archive)
+
   facts = @removals.map(removal => Fact.removal(removal))
-  @scores.map(score => Parcel { topic: topic_of(score), first: 0, facts: [:score(score)] })
-    + [Parcel { topic: :removals(from), first: @first_removal, facts }]
+  archive.file(Parcel { topic: :removals(from), first: @first_removal, facts })
+  for done, score in @scores {
+    invariant Offer { ..self, scores: @scores[..done] }.is_filed(from, old archive, archive)
+
+    archive.file(Parcel { topic: topic_of(score), first: 0, facts: [:score(score)] })
+  }
 }
 
 // Says what a region has saved of its peer's. That stays true for good, so a receipt may be late or
@@ -72,10 +99,22 @@ pub type Region {
   claim every fact: Fact { @knows(fact) == @disk.has(fact) }
   claim every serial, score in @disk.scores { score.region == @id and score.serial == serial }
   claim every confirmed in @confirmed { confirmed.removal_count <= @disk.removals.size }
+  claim @ledger.region_count == @confirmed.size
+  claim every fact: Fact {
+    if @disk.archive.has(fact) { @knows(fact) }
+  }
   // It never forgets a score or a removal, even in a restart.
   claim every method { @follows(old self) }
   // Only a restart makes it forget what a peer has confirmed.
   claim every method except [restart] { @keeps_receipts_of(old self) }
+  claim every method except [restart] { @ledger.extends(old @ledger) }
+  claim every method except [restart, read_bulletin, read_parcel, note_answer] {
+    identical(@ledger, old @ledger)
+  }
+  claim every method { @disk.archive.extends(old @disk.archive) }
+  claim every method except [accept, read_bulletin, read_parcel] {
+    identical(@disk.archive, old @disk.archive)
+  }
 
 pub spec fn Region.facts(self) -> [Fact] { @board.learned }
 
@@ -95,6 +134,7 @@ pub spec fn Region.top_list(self) -> [Score] { @board.top_list(@top_size) }
 // True if this could be the same region at a later time.
 pub spec fn Region.follows(self, earlier: Region) -> Bool {
   (@id, @top_size, @confirmed.size) == (earlier.id, earlier.top_size, earlier.confirmed.size)
+    and @relays == earlier.relays
     and earlier.disk.scores.is_prefix_of(@disk.scores)
     and earlier.disk.removals.is_prefix_of(@disk.removals)
     and every fact: Fact {
@@ -140,6 +180,40 @@ pub spec fn Region.has_no_receipts(self) -> Bool {
   }
 }
 
+// True if the topic is another region's removals, or a score that's on this one's list.
+pub spec fn Region.passes_on(self, topic: Topic) -> Bool {
+  @disk.archive.count(topic) > 0 and match topic {
+    :score(_, _) => @top_list().any(score => topic_of(score) == topic)
+    :removals(source) => source < @confirmed.size
+  }
+}
+
+// True if it passes this topic on, and the peer hasn't said that it holds as much of it.
+pub spec fn Region.owes(self, peer: Size, topic: Topic) -> Bool {
+  @passes_on(topic)
+    and peer != @id
+    and peer != topic.source()
+    and @ledger.held(topic, peer) < @disk.archive.count(topic)
+}
+
+pub spec fn Region.owes_nothing_to(self, peer: Size) -> Bool {
+  every topic: Topic { not @owes(peer, topic) }
+}
+
+// True if the parcel has just what the peer hasn't confirmed, once the peer has said that it's
+// behind, and until then has no facts at all.
+pub spec fn Region.should_relay(self, peer: Size, parcel: Parcel) -> Bool {
+  progress = @ledger.entry(parcel.topic, peer)
+  @owes(peer, parcel.topic)
+    and @disk.archive.holds(parcel)
+    and parcel.end() == @disk.archive.count(parcel.topic)
+    and if progress.held < progress.offered {
+      parcel.first == progress.held
+    } else {
+      parcel.facts.is_empty()
+    }
+}
+
 pub proof fn Region.is_right(self) {
   claim is_top_list(@top_list(), @top_size, @facts())
 
@@ -149,6 +223,7 @@ pub proof fn Region.is_right(self) {
 pub fn Region.new(id: Size, region_count: Size, top_size: TopSize, relays: Bool = false) -> Region {
   claim (result.id, result.top_size, result.confirmed.size) == (id, top_size, region_count)
   claim result.facts().is_empty() and result.disk == Disk {} and result.has_no_receipts()
+  claim result.relays == relays and result.ledger.is_blank()
 
   confirmed = List.filled(region_count, Confirmed {})
   Region {
@@ -176,7 +251,7 @@ pub fn Region.top(self) -> List<Score> {
 pub fn Region.record(edit self, player: Player, points: Int, time: Int) -> Score {
   claim (result.player, result.points, result.time) == (player, points, time)
   claim @facts() == (old self).facts() + [Fact.score(result)]
-  claim @disk == Disk { ..old @disk, scores: old @disk.scores + [result] }
+  claim identical(@disk, Disk { ..old @disk, scores: old @disk.scores + [result] })
   claim identical(@confirmed, old @confirmed)
 
   score = Score { player, points, time, region: @id, serial: @disk.scores.size }
@@ -187,7 +262,7 @@ pub fn Region.record(edit self, player: Player, points: Int, time: Int) -> Score
 
 pub fn Region.remove(edit self, removal: Removal) {
   claim @facts() == (old self).facts() + [Fact.removal(removal)]
-  claim @disk == Disk { ..old @disk, removals: old @disk.removals + [removal] }
+  claim identical(@disk, Disk { ..old @disk, removals: old @disk.removals + [removal] })
   claim identical(@confirmed, old @confirmed)
 
   @disk.removals.push(removal)
@@ -232,13 +307,16 @@ pub fn Region.accept(edit self, from: Size, offer: Offer) -> Receipt {
   claim @disk.scores == old @disk.scores and @disk.removals == old @disk.removals
   claim identical(@confirmed, old @confirmed)
   claim result.answers(offer)
+  claim if @relays {
+    offer.is_filed(from, old @disk.archive, @disk.archive)
+  } else {
+    identical(@disk.archive, old @disk.archive)
+  }
 
   facts = facts_of(offer.removals, offer.scores)
   @disk.received.extend(facts)
   @board.learn_all(facts)
-  if @relays {
-    for parcel in offer.parcels(from) { @disk.archive.file(parcel) }
-  }
+  if @relays { offer.file_in(edit @disk.archive, from) }
 
   Receipt {
     serials: offer.scores.map(score => score.serial),
@@ -249,7 +327,7 @@ pub fn Region.accept(edit self, from: Size, offer: Offer) -> Receipt {
 pub fn Region.confirm(edit self, peer: Size, receipt: Receipt) {
   require peer < @confirmed.size, receipt.removal_count <= @disk.removals.size
   claim @confirmed[peer].covers(receipt)
-  claim @facts() == (old self).facts() and @disk == old @disk
+  claim @facts() == (old self).facts() and identical(@disk, old @disk)
   claim every other in 0..@confirmed.size {
     other == peer or identical(@confirmed[other], (old @confirmed)[other])
   }
@@ -268,27 +346,117 @@ pub fn Region.confirm(edit self, peer: Size, receipt: Receipt) {
 
 // The bulletin for each region, by its id, which is empty where there's nothing to send.
 pub fn Region.bulletins(self) -> List<List<Parcel>> {
+  claim result.size == @confirmed.size
+  claim every peer, parcels in result {
+    every parcel in parcels { @should_relay(peer, parcel) }
+  }
+
+  claim every peer, parcels in result { parcels.is_empty() == @owes_nothing_to(peer) }
+
   // A list can be long, so what every peer holds is left out once, and not for each of them.
   topics =
     @news().filter(topic => not @ledger.has_spread(topic, @disk.archive.count(topic), carrier: @id))
-  List.filled_by(@confirmed.size, peer => topics.filter_map(topic => @parcel_for(peer, topic)))
+  List.filled_by(@confirmed.size, peer => @bulletin_for(peer, topics))
 }
 
 // The topics that it passes on: the scores on its list, and every removal that it has heard of.
 fn Region.news(self) -> List<Topic> {
+  claim every topic: Topic { result.has(topic) == @passes_on(topic) }
+
   listed = @top().map(score => topic_of(score))
   removals = List.filled_by(@confirmed.size, source => Topic.removals(source))
+  prove every topic: Topic {
+    if topic is :removals(source) and source < @confirmed.size { removals[source] == topic }
+  }
+
+  prove every topic: Topic {
+    if @passes_on(topic) { listed.has(topic) or removals.has(topic) }
+  }
+
   (listed + removals).filter(topic => @disk.archive.count(topic) > 0)
 }
 
+fn Region.bulletin_for(self, peer: Size, topics: [Topic]) -> List<Parcel> {
+  require peer < @confirmed.size
+  proved require every topic in topics { @passes_on(topic) }
+  proved require every topic: Topic {
+    if @owes(peer, topic) { topics.has(topic) }
+  }
+
+  claim every parcel in result { @should_relay(peer, parcel) }
+  claim result.is_empty() == @owes_nothing_to(peer)
+
+  var parcels = List<Parcel>()
+  for done, topic in topics {
+    invariant every parcel in parcels { @should_relay(peer, parcel) }
+    invariant if parcels.is_empty() {
+      every i in 0..done { not @owes(peer, topics[i]) }
+    }
+
+    if @parcel_for(peer, topic) is some(parcel) { parcels.push(parcel) }
+  }
+
+  parcels
+}
+
 fn Region.parcel_for(self, peer: Size, topic: Topic) -> Parcel? {
+  require peer < @confirmed.size
+  proved require @passes_on(topic)
+  claim (result is none) == not @owes(peer, topic)
+  claim if result is some(parcel) { parcel.topic == topic and @should_relay(peer, parcel) }
+
   if peer == @id or peer == topic.source() { return none }
   next_parcel(topic, @disk.archive.facts(topic), @ledger.progress(topic, peer))
 }
 
+// True if it has gained what's new in these parcels and what they show of their sender, and nothing
+// else.
+pub spec fn Region.has_read(self, from: Size, parcels: [Parcel], earlier: Region) -> Bool {
+  (then, now) = (earlier.disk.archive, @disk.archive)
+  @disk.scores == earlier.disk.scores
+    and @disk.removals == earlier.disk.removals
+    and identical(@confirmed, earlier.confirmed)
+    and now.extends(then)
+    and (every parcel in parcels {
+      then.count(parcel.topic) < parcel.first or now.count(parcel.topic) >= parcel.end()
+    })
+    and (every fact: Fact {
+      if @knows(fact) {
+        earlier.knows(fact) or parcels.any(parcel => parcel.facts.has(fact))
+      }
+    })
+    and (every topic: Topic {
+      every at, fact in now.facts(topic) {
+        at < then.count(topic)
+          or parcels.any(
+            parcel => parcel.topic == topic and parcel.facts.get(at - parcel.first) == fact
+          )
+      }
+    })
+    and every topic: Topic {
+      every peer: Size {
+        held = @ledger.held(topic, peer)
+        held == earlier.ledger.held(topic, peer)
+          or (peer == from
+            and parcels.any(parcel => parcel.topic == topic and parcel.end() == held))
+      }
+    }
+}
+
 // Saves what's new in a bulletin, and returns the answer to it.
 pub fn Region.read_bulletin(edit self, from: Size, parcels: [Parcel]) -> List<Holding> {
-  for parcel in parcels { @read_parcel(from, parcel) }
+  require from < @confirmed.size
+  claim @has_read(from, parcels, old self)
+  claim result.size == parcels.size and every i, holding in result {
+    (holding.topic, holding.offered) == (parcels[i].topic, parcels[i].end())
+      and holding.held == @disk.archive.count(holding.topic)
+  }
+
+  for done, parcel in parcels {
+    invariant @has_read(from, parcels[..done], old self)
+
+    @read_parcel(from, parcel)
+  }
 
   parcels.map(parcel => Holding {
     topic: parcel.topic,
@@ -298,6 +466,9 @@ pub fn Region.read_bulletin(edit self, from: Size, parcels: [Parcel]) -> List<Ho
 }
 
 fn Region.read_parcel(edit self, from: Size, parcel: Parcel) {
+  require from < @confirmed.size
+  claim @has_read(from, [parcel], old self)
+
   if @disk.archive.file(parcel) {
     @disk.received.extend(parcel.facts)
     @board.learn_all(parcel.facts)
@@ -308,13 +479,17 @@ fn Region.read_parcel(edit self, from: Size, parcel: Parcel) {
 }
 
 pub fn Region.note_answer(edit self, peer: Size, holdings: [Holding]) {
-  for holding in holdings { @ledger.note(peer, holding) }
+  require peer < @confirmed.size
+  claim identical(self, Region { ..old self, ledger: @ledger })
+  claim @ledger.has_noted(peer, holdings, old @ledger)
+
+  @ledger.note_all(peer, holdings)
 }
 
 // Loses everything in memory, and starts again from the disk.
 pub fn Region.restart(edit self) {
   claim every fact: Fact { @knows(fact) == (old self).knows(fact) }
-  claim @disk == old @disk and @has_no_receipts()
+  claim identical(@disk, old @disk) and @has_no_receipts()
 
   @confirmed = List.filled(@confirmed.size, Confirmed {})
   @ledger = Ledger(@confirmed.size)

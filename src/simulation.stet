@@ -52,8 +52,16 @@ spec fn respects(outages: Outages, earlier: Cluster, now: Cluster) -> Bool {
   now.continues(earlier)
     and leaves_stopped_regions(outages, earlier, now)
     and stopped_regions_are_silent(outages, earlier, now)
-    and no_fact_crosses_a_cut(outages, earlier, now)
+    and (now.relays or no_fact_crosses_a_cut(outages, earlier, now))
     and no_receipt_crosses_a_cut(outages, earlier, now)
+}
+
+spec fn is_blocked(message: Message, outages: Outages) -> Bool {
+  outages.is_stopped(message.to) or outages.is_cut(message.from, message.to)
+}
+
+spec fn can_deliver(cluster: Cluster, index: Int, outages: Outages) -> Bool {
+  cluster.in_flight.get(index) is some(packet) and not is_blocked(packet.message, outages)
 }
 
 spec fn stopped_regions_are_silent(outages: Outages, earlier: Cluster, now: Cluster) -> Bool {
@@ -92,6 +100,15 @@ pub spec fn Simulation.is_all_up(self) -> Bool {
   }
 }
 
+// True if no two running regions with an uncut link between them have anything to send each other.
+pub spec fn Simulation.has_settled_in_groups(self) -> Bool {
+  every from in 0..@cluster.regions.size {
+    every to in 0..@cluster.regions.size {
+      if @outages.links(from, to) { @cluster.has_nothing_for(from, to) }
+    }
+  }
+}
+
 spec fn Simulation.is_perfect(self) -> Bool { @is_all_up() and @faults == Faults {} }
 
 // True if no message has been lost since then, and none is still in flight.
@@ -110,7 +127,7 @@ pub fn Simulation.new(
   relays: Bool = false,
 ) -> Simulation {
   claim result.cluster.regions.size == region_count and result.cluster.top_size == top_size
-  claim result.cluster.history.is_empty()
+  claim result.cluster.history.is_empty() and result.cluster.relays == relays
 
   Simulation { cluster: Cluster(region_count, top_size, relays), rng: random.new(seed) }
 }
@@ -176,12 +193,15 @@ pub fn Simulation.run_round(edit self) {
   claim if @is_perfect() { @is_clean_since(old self) }
 
   // Once it has settled, and the last messages are gone, it sends nothing more.
-  claim if (old @cluster).has_settled() and (old @cluster.in_flight).is_empty() {
+  claim if (old @cluster).has_nothing_to_send() and (old @cluster.in_flight).is_empty() {
     @is_silent_since(old self)
   }
 
-  // A list can be long, so a region goes through its own just once, however many peers it has.
-  claim Ranking.top.calls.size <= @cluster.regions.size
+  // A list can be long, so a region doesn't go through its own again for each of its peers.
+  claim Ranking.top.calls.size <= @cluster.passes_per_round()
+
+  // Relayed news may go round a cut link, but no message of any kind crosses one.
+  claim before Cluster.deliver(cluster, at) { can_deliver(cluster, at, old @outages) }
 
   claim @rounds == old @rounds + 1
   claim terminates
@@ -202,22 +222,27 @@ pub fn Simulation.run_round(edit self) {
 
 // Runs rounds until the regions that can reach each other have nothing left to send.
 pub fn Simulation.settle(edit self) {
+  claim @has_settled_in_groups()
   claim if @is_all_up() { @cluster.has_settled() }
 
-  // On a perfect network it never starts a third round, whatever went wrong before.
+  // On a perfect network it never starts a third round, whatever went wrong before, unless it
+  // has bulletins to send.
   claim before Simulation.run_round(now) {
-    if (old self).is_perfect() { now.rounds < old @rounds + 2 }
+    if (old self).is_perfect() and not now.cluster.relays { now.rounds < old @rounds + 2 }
   }
 
   while @can_make_progress() {
     invariant identical(@outages, old @outages) and respects(@outages, old @cluster, @cluster)
-    invariant if (old self).is_perfect() { @rounds + @cluster.exchanges_left() <= old @rounds + 2 }
+    invariant if (old self).is_perfect() and not @cluster.relays {
+      @rounds + @cluster.exchanges_left() <= old @rounds + 2
+    }
 
     @run_round()
   }
 }
 
 fn Simulation.send_all_offers(edit self) {
+  claim Ranking.top.calls.size <= @cluster.regions.size
   claim only_adds_messages(old @cluster, @cluster) and @traffic.lost == old @traffic.lost
   claim if (old @cluster).has_settled() { @is_silent_since(old self) }
   claim every from in 0..@cluster.regions.size {
@@ -242,16 +267,29 @@ fn Simulation.send_offers(edit self, from: Size) {
 }
 
 fn Simulation.send_all_bulletins(edit self) {
+  proved require @cluster.relays
+  claim Ranking.top.calls.size <= @cluster.regions.size
+  claim only_adds_messages(old @cluster, @cluster) and @traffic.lost == old @traffic.lost
+  claim if (old @cluster).has_nothing_to_send() { @is_silent_since(old self) }
+
   for from in 0..@cluster.regions.size {
+    invariant identical(@outages, old @outages) and respects(@outages, old @cluster, @cluster)
+
     if @is_running(from) { @send_bulletins(from) }
   }
 }
 
 fn Simulation.send_bulletins(edit self, from: Size) {
+  proved require @cluster.relays and not @outages.is_stopped(from)
+  claim Ranking.top.calls.size <= 1
+  claim only_adds_messages(old @cluster, @cluster) and @traffic.lost == old @traffic.lost
+  claim if (old @cluster).has_nothing_to_send() { @is_silent_since(old self) }
+
   for message in @cluster.send_bulletins(from) { @traffic.note_sent(message) }
 }
 
 fn Simulation.carry_messages(edit self) {
+  claim before Cluster.deliver(cluster, index) { can_deliver(cluster, index, old @outages) }
   claim if @traffic.lost == old @traffic.lost { loses_no_offer(old @cluster, @cluster) }
   claim if @is_perfect() { @is_clean_since(old self) }
   claim if (old @cluster.in_flight).is_empty() { @is_silent_since(old self) }
@@ -289,7 +327,7 @@ fn Simulation.carry_messages(edit self) {
 // Tries to deliver a message, and returns true if it's going to arrive again.
 fn Simulation.transmit(edit self, index: Size) -> Bool {
   require index < @cluster.in_flight.size
-  claim adds_at_most_a_receipt(old @cluster.in_flight, @cluster.in_flight, index)
+  claim adds_at_most_a_reply(old @cluster.in_flight, @cluster.in_flight, index)
   claim @cluster.in_flight == old @cluster.in_flight
     or has_acted_on(@cluster, @cluster.in_flight[index].message)
   claim @traffic.lost == old @traffic.lost
@@ -318,13 +356,20 @@ fn Simulation.happens(edit self, chance: Percent) -> Bool { @rng.below(100) < ch
 
 // True if a running region has something to send over a working link.
 pub fn Simulation.can_make_progress(self) -> Bool {
-  claim if @is_all_up() { result == not @cluster.has_settled() }
-  claim Ranking.top.calls.size <= @cluster.regions.size
+  claim result == not @has_settled_in_groups()
+  claim if @is_all_up() { result == not @cluster.has_nothing_to_send() }
+  claim Ranking.top.calls.size <= @cluster.passes_per_round()
 
   @has_offer_due() or (@cluster.relays and @has_bulletin_due())
 }
 
 fn Simulation.has_offer_due(self) -> Bool {
+  claim result == any from, sender in @cluster.regions {
+    any to in 0..@cluster.regions.size {
+      @outages.links(from, to) and from != to and not sender.is_done_with(to)
+    }
+  }
+
   any from, sender in @cluster.regions {
     @is_running(from)
       and any to, offer in sender.offers() { offer is not none and @outages.can_reach(from, to) }
@@ -332,6 +377,12 @@ fn Simulation.has_offer_due(self) -> Bool {
 }
 
 fn Simulation.has_bulletin_due(self) -> Bool {
+  claim result == any from, sender in @cluster.regions {
+    any to in 0..@cluster.regions.size {
+      @outages.links(from, to) and not sender.owes_nothing_to(to)
+    }
+  }
+
   any from, sender in @cluster.regions {
     @is_running(from) and any to, parcels in sender.bulletins() {
       not parcels.is_empty() and @outages.can_reach(from, to)

@@ -20,6 +20,8 @@ pub type Traffic {
 pub fn Traffic.new() -> Traffic { Traffic {} }
 
 pub fn Traffic.note_sent(edit self, message: Message) {
+  claim @messages == old @messages + 1 and @lost == old @lost
+
   @messages += 1
   @sent.bytes += bytes.encode(message).size
   match message.body {

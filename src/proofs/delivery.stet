@@ -61,25 +61,25 @@ spec fn drops_only_what_arrived(earlier: Cluster, now: Cluster) -> Bool {
     and every packet in earlier.in_flight { packet.has_arrived or now.in_flight.has(packet) }
 }
 
-spec fn adds_at_most_a_receipt(earlier: [Packet], now: [Packet], index: Int) -> Bool {
+spec fn adds_at_most_a_reply(earlier: [Packet], now: [Packet], index: Int) -> Bool {
   packet = earlier.get(index) else return false
   (now.size == earlier.size
       or (now.size == earlier.size + 1
-        and packet.message.body is :offer(_)
-        and now[earlier.size].message.body is :receipt(_)))
+        and packet.message.body is :offer(_) | :bulletin(_)
+        and now[earlier.size].message.body is :receipt(_) | :answer(_)))
     and now[index].message == packet.message
     and every at, other in earlier { at == index or now[at] == other }
 }
 
-// A round ends, since an offer leads to one receipt, and a receipt leads to nothing.
+// A round ends, since an offer or a bulletin leads to one reply, and a reply leads to nothing.
 spec fn work_left(packets: [Packet]) -> Int {
   claim result >= 0
 
-  packets.sum(packet => if packet.message.body is :offer(_) { 2 } else { 1 })
+  packets.sum(packet => if packet.message.body is :offer(_) | :bulletin(_) { 2 } else { 1 })
 }
 
 proof fn nears_the_end(earlier: [Packet], now: [Packet], at: Int) {
-  require 0 <= at < earlier.size, adds_at_most_a_receipt(earlier, now, at)
+  require 0 <= at < earlier.size, adds_at_most_a_reply(earlier, now, at)
   claim work_left(now[at + 1..]) < work_left(earlier[at..])
 
   prove now[at + 1..] == earlier[at + 1..] + now[earlier.size..]
@@ -101,7 +101,7 @@ proof fn dropping_leaves_the_rest(earlier: [Packet], now: [Packet], at: Int) {
 
 proof fn delivering_loses_nothing(start: Cluster, earlier: Cluster, now: Cluster, at: Int) {
   require loses_no_offer(start, earlier)
-  require now.continues(earlier), adds_at_most_a_receipt(earlier.in_flight, now.in_flight, at)
+  require now.continues(earlier), adds_at_most_a_reply(earlier.in_flight, now.in_flight, at)
   require now.in_flight == earlier.in_flight or has_acted_on(now, now.in_flight[at].message)
   claim loses_no_offer(start, now)
 }
