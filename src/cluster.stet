@@ -1,6 +1,7 @@
 // All the regions, and the messages between them. The caller plays the network, and may deliver any
 // message at any time, as often as it likes, or never.
 import bytes { Bytes }
+import ./outages { Outages }
 import ./ranking { Ranking }
 import ./reference
 import ./region { Offer, Receipt, Region }
@@ -8,7 +9,7 @@ import ./relay { Archive, Holding, Parcel, Topic, topic_of }
 import ./rules { accounts_for, beats, is_in_order, is_top_list, is_valid }
 import ./scores { Fact, Player, Removal, Score, TopSize }
 
-part proofs/agreement, proofs/filing, proofs/settling
+part proofs/agreement, proofs/filing, proofs/groups, proofs/settling
 
 pub type Body = offer(Offer) | receipt(Receipt) | bulletin(List<Parcel>) | answer(List<Holding>)
 pub data Message { from: Size, to: Size, body: Body }
@@ -442,6 +443,55 @@ pub proof fn Cluster.agrees_once_settled(self) {
     @regions[id].top_list() == reference.top_list(@history, @top_size)
   } by {
     @shows_true_list(reference.top_list(@history, @top_size), id)
+  }
+}
+
+// True if no two running regions with an uncut link between them have anything to send each other.
+pub spec fn Cluster.has_settled_within(self, outages: Outages) -> Bool {
+  every from in 0..@regions.size {
+    every to in 0..@regions.size {
+      if outages.links(from, to) { @has_nothing_for(from, to) }
+    }
+  }
+}
+
+// True if these are the facts that the group's members hold between them.
+pub spec fn Cluster.holds_just(self, group: [Size], facts: [Fact]) -> Bool {
+  every fact: Fact {
+    facts.has(fact) == any id, region in @regions { group.has(id) and region.knows(fact) }
+  }
+}
+
+// With relaying, once exchanges settle, each group shows the one list that's right for all that its
+// members hold.
+pub proof fn Cluster.group_agrees_once_settled(
+  self,
+  outages: Outages,
+  group: [Size],
+  held: [Fact],
+) {
+  require @relays, @has_settled_within(outages), outages.is_group(group, @regions.size)
+  require @holds_just(group, held)
+  claim every id in group { @regions[id].top() == reference.top_list(held, @top_size) }
+
+  prove every id in group {
+    @regions[id].top_list() == reference.top_list(held, @top_size)
+  } by {
+    @group_shows(reference.top_list(held, @top_size), held, group, outages)
+  }
+}
+
+// If the group holds every region, that's the list from all the valid scores.
+pub proof fn Cluster.agrees_once_joined(self, outages: Outages, group: [Size]) {
+  require @relays, @has_settled_within(outages), outages.is_group(group, @regions.size)
+  require every id in 0..@regions.size { group.has(id) }
+  claim every region in @regions { region.top() == reference.top_list(@history, @top_size) }
+
+  prove @holds_just(group, @history)
+  prove every id in 0..@regions.size {
+    @regions[id].top_list() == reference.top_list(@history, @top_size)
+  } by {
+    @group_shows(reference.top_list(@history, @top_size), @history, group, outages)
   }
 }
 

@@ -15,6 +15,26 @@ pub spec fn Outages.links(self, a: Size, b: Size) -> Bool {
   not (@is_stopped(a) or @is_stopped(b) or @is_cut(a, b))
 }
 
+// True if each region but the first has a working link to an earlier one.
+pub spec fn Outages.grows_by_links(self, order: [Size]) -> Bool {
+  every j in 1..order.size {
+    any i in 0..j { @links(order[i], order[j]) }
+  }
+}
+
+pub spec fn Outages.joins(self, members: [Size], order: [Size]) -> Bool {
+  @grows_by_links(order) and every id: Size { order.has(id) == members.has(id) }
+}
+
+// True if these are running regions that working links join to each other, and to no other region.
+pub spec fn Outages.is_group(self, members: [Size], region_count: Size) -> Bool {
+  (any order: List<Size> { @joins(members, order) }) and every member in members {
+    member < region_count
+      and not @is_stopped(member)
+      and every peer in 0..region_count { members.has(peer) or not @links(member, peer) }
+  }
+}
+
 pub spec fn Outages.has_same_stops(self, other: Outages) -> Bool {
   identical(@stopped, other.stopped)
 }
@@ -47,8 +67,16 @@ pub fn Outages.can_reach(self, from: Size, to: Size) -> Bool {
 // The running regions, sorted into those that uncut links join, directly or through one another.
 // Each group is in order, and the groups are in the order of their first members.
 pub fn Outages.groups(self, region_count: Size) -> List<List<Size>> {
+  claim every group in result { @is_group(group, region_count) }
+  claim every region in 0..region_count {
+    @is_stopped(region) or result.any(group => group.has(region))
+  }
+
   var groups = List<List<Size>>()
   for region in 0..region_count {
+    invariant every group in groups { @is_group(group, region_count) }
+    invariant every id in 0..region { @is_stopped(id) or groups.any(group => group.has(id)) }
+
     if @is_running(region) and not groups.any(group => group.has(region)) {
       groups.push(@group_of(region, region_count))
     }
@@ -58,17 +86,42 @@ pub fn Outages.groups(self, region_count: Size) -> List<List<Size>> {
 }
 
 fn Outages.group_of(self, region: Size, region_count: Size) -> List<Size> {
+  proved require region < region_count and not @is_stopped(region)
+  claim result.has(region) and @is_group(result, region_count)
+
   var members = Set.of([region]), visited = 0
   while visited < members.size {
-    member = members.key_at(visited)
-    for peer in 0..region_count {
-      if @can_reach(member, peer) { members.add(peer) }
+    invariant members.has(region) and @is_part_of_a_group(members.keys(), region_count)
+    invariant every i in 0..visited {
+      every peer in 0..region_count { members.has(peer) or not @links(members.keys()[i], peer) }
     }
 
+    @add_neighbors(edit members, members.key_at(visited), region_count)
     visited += 1
   }
 
-  members.keys().sorted()
+  group = members.keys().sorted()
+  prove @joins(group, members.keys())
+  group
+}
+
+spec fn Outages.is_part_of_a_group(self, order: [Size], region_count: Size) -> Bool {
+  @grows_by_links(order) and every id in order { id < region_count and not @is_stopped(id) }
+}
+
+fn Outages.add_neighbors(self, edit members: Set<Size>, member: Size, region_count: Size) {
+  proved require members.has(member) and @is_part_of_a_group(members.keys(), region_count)
+  claim (old members.keys()).is_prefix_of(members.keys())
+    and @is_part_of_a_group(members.keys(), region_count)
+  claim every peer in 0..region_count { members.has(peer) or not @links(member, peer) }
+
+  for peer in 0..region_count {
+    invariant (old members.keys()).is_prefix_of(members.keys())
+      and @is_part_of_a_group(members.keys(), region_count)
+    invariant every id in 0..peer { members.has(id) or not @links(member, id) }
+
+    if @can_reach(member, peer) { members.add(peer) }
+  }
 }
 
 pub fn Outages.stop(edit self, region: Size) {

@@ -83,14 +83,33 @@ fn verdict(simulation: Simulation, region_names: [Text], differing: Int, brief: 
 type Settlement = unsettled | in_groups(List<List<Size>>) | everywhere
 
 fn settlement_of(simulation: Simulation) -> Settlement {
+  spec state = simulation.cluster
+  claim result is :unsettled or simulation.has_settled_in_groups()
+  claim if result is :in_groups(found) {
+    state.relays and every group in found { simulation.outages.is_group(group, state.regions.size) }
+  }
+
+  // It never says that every list is right when one is wrong.
+  claim if result is :everywhere {
+    every region in state.regions {
+      region.top() == reference.top_list(state.history, state.top_size)
+    }
+  }
+
   Simulation { cluster, outages, .. } = simulation
   if not cluster.relays {
-    return if cluster.is_settled() { :everywhere } else { :unsettled }
+    if not cluster.is_settled() { return :unsettled }
+
+    proof cluster.agrees_once_settled()
+    return :everywhere
   }
 
   groups = outages.groups(cluster.regions.size)
   if groups.is_empty() or simulation.can_make_progress() { return :unsettled }
-  if groups[0].size == cluster.regions.size { :everywhere } else { :in_groups(groups) }
+  if any id in 0..cluster.regions.size { not groups[0].has(id) } { return :in_groups(groups) }
+
+  proof cluster.agrees_once_joined(outages, groups[0])
+  :everywhere
 }
 
 // What follows the last lists.

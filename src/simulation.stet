@@ -100,14 +100,7 @@ pub spec fn Simulation.is_all_up(self) -> Bool {
   }
 }
 
-// True if no two running regions with an uncut link between them have anything to send each other.
-pub spec fn Simulation.has_settled_in_groups(self) -> Bool {
-  every from in 0..@cluster.regions.size {
-    every to in 0..@cluster.regions.size {
-      if @outages.links(from, to) { @cluster.has_nothing_for(from, to) }
-    }
-  }
-}
+pub spec fn Simulation.has_settled_in_groups(self) -> Bool { @cluster.has_settled_within(@outages) }
 
 spec fn Simulation.is_perfect(self) -> Bool { @is_all_up() and @faults == Faults {} }
 
