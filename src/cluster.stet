@@ -286,6 +286,13 @@ pub fn Cluster.send_bulletins(edit self, from: Size) -> List<Message> {
       and every parcel in parcels { @regions[from].should_relay(message.to, parcel) }
   }
 
+  // Relaying never lets out a score that's off its carrier's list.
+  claim every message in result {
+    every score: Score {
+      if message.has(:score(score)) { @regions[from].top_list().has(score) }
+    }
+  }
+
   claim identical(self, Cluster { ..old self, in_flight: @in_flight })
   claim @in_flight == old @in_flight + result.map(message => Packet { message })
 
@@ -296,6 +303,7 @@ pub fn Cluster.send_bulletins(edit self, from: Size) -> List<Message> {
     if not parcels.is_empty() { sent.push(Message { from, to, body: :bulletin(parcels) }) }
   }
 
+  proof @relays_only_listed_scores(from)
   @in_flight.append(sent.map(message => Packet { message }))
   sent
 }

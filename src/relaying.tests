@@ -121,3 +121,27 @@ test "with nothing going wrong, relaying sends no more scores or removals" (
     expect relayed.traffic.sent.removals == direct.traffic.sent.removals
   }
 }
+
+// A removal takes two rounds over each link, and so does the score that it releases. One more round
+// answers the last questions.
+test "without faults, relaying ends in four rounds a link, or in three if nothing is down" (
+  steps: List<Step>,
+  size: Few,
+  faults: (Few, Few, Few),
+  seed: Int,
+) {
+  var simulation = new_chain(size, faults, seed)
+  for step in steps { simulation.take_step(step) }
+  simulation.faults = Faults {}
+  var mended = copy simulation
+  for _ in 0..4 * (region_count - 1) + 1 { simulation.run_round() }
+  expect not simulation.can_make_progress()
+
+  for a in 0..region_count {
+    if not mended.is_running(a) { mended.restart(a) }
+    for b in 0..region_count { mended.mend(a, b) }
+  }
+
+  for _ in 0..3 { mended.run_round() }
+  expect not mended.can_make_progress()
+}

@@ -39,6 +39,10 @@ pub type Simulation {
   }
   claim every method { leaves_stopped_regions(@outages, old @cluster, @cluster) }
   claim every method except [record, remove, restart] { respects(@outages, old @cluster, @cluster) }
+  // News doesn't circle for ever. Once it's quiet, nothing more arrives until something changes.
+  claim every method except [record, remove, restart] {
+    stays_quiet(@outages, old @cluster, @cluster)
+  }
 
 // Nothing happens to a region while it's stopped.
 spec fn leaves_stopped_regions(outages: Outages, earlier: Cluster, now: Cluster) -> Bool {
@@ -62,6 +66,20 @@ spec fn is_blocked(message: Message, outages: Outages) -> Bool {
 
 spec fn can_deliver(cluster: Cluster, index: Int, outages: Outages) -> Bool {
   cluster.in_flight.get(index) is some(packet) and not is_blocked(packet.message, outages)
+}
+
+// True if exchanges have settled, and no message is left that could arrive.
+spec fn is_quiet(outages: Outages, cluster: Cluster) -> Bool {
+  cluster.has_settled_within(outages)
+    and every packet in cluster.in_flight { is_blocked(packet.message, outages) }
+}
+
+spec fn stays_quiet(outages: Outages, earlier: Cluster, now: Cluster) -> Bool {
+  if is_quiet(outages, earlier) {
+    is_quiet(outages, now)
+      and now.arrived.count == earlier.arrived.count
+      and identical(now.regions, earlier.regions)
+  }
 }
 
 spec fn stopped_regions_are_silent(outages: Outages, earlier: Cluster, now: Cluster) -> Bool {
@@ -244,6 +262,7 @@ fn Simulation.send_all_offers(edit self) {
 
   for from in 0..@cluster.regions.size {
     invariant every id in 0..from { @outages.is_stopped(id) or has_offered_to_all(@cluster, id) }
+    invariant stays_quiet(@outages, old @cluster, @cluster)
 
     if @is_running(from) { @send_offers(from) }
   }
@@ -267,6 +286,7 @@ fn Simulation.send_all_bulletins(edit self) {
 
   for from in 0..@cluster.regions.size {
     invariant identical(@outages, old @outages) and respects(@outages, old @cluster, @cluster)
+    invariant stays_quiet(@outages, old @cluster, @cluster)
 
     if @is_running(from) { @send_bulletins(from) }
   }
@@ -291,6 +311,7 @@ fn Simulation.carry_messages(edit self) {
   var at = 0
   while at < @cluster.in_flight.size {
     invariant identical(@outages, old @outages) and respects(@outages, old @cluster, @cluster)
+    invariant stays_quiet(@outages, old @cluster, @cluster)
     invariant @traffic.lost >= old @traffic.lost
     invariant if @is_perfect() { at == 0 and @traffic.lost == old @traffic.lost }
 

@@ -96,3 +96,18 @@ proof fn has_original(archive: Archive, fact: Fact, topic: Topic, at: Int, regio
 
   prove archive.facts(topic)[at] == fact
 }
+
+// No two scores have the same topic.
+proof fn Cluster.relays_only_listed_scores(self, id: Size) {
+  require id < @regions.size
+  claim every topic: Topic {
+    every score: Score {
+      if @regions[id].passes_on(topic)
+          and @regions[id].disk.archive.facts(topic).has(:score(score)) {
+        @regions[id].top_list().has(score)
+      }
+    }
+  }
+
+  @regions[id].is_right()
+}
