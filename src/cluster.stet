@@ -495,7 +495,6 @@ pub proof fn Cluster.agrees_once_joined(self, outages: Outages, group: [Size]) {
   require every id in 0..@regions.size { group.has(id) }
   claim every region in @regions { region.top() == reference.top_list(@history, @top_size) }
 
-  prove @holds_just(group, @history)
   prove every id in 0..@regions.size {
     @regions[id].top_list() == reference.top_list(@history, @top_size)
   } by {

@@ -74,9 +74,6 @@ pub fn Outages.groups(self, region_count: Size) -> List<List<Size>> {
 
   var groups = List<List<Size>>()
   for region in 0..region_count {
-    invariant every group in groups { @is_group(group, region_count) }
-    invariant every id in 0..region { @is_stopped(id) or groups.any(group => group.has(id)) }
-
     if @is_running(region) and not groups.any(group => group.has(region)) {
       groups.push(@group_of(region, region_count))
     }

@@ -388,7 +388,6 @@ fn Region.bulletin_for(self, peer: Size, topics: [Topic]) -> List<Parcel> {
 
   var parcels = List<Parcel>()
   for done, topic in topics {
-    invariant every parcel in parcels { @should_relay(peer, parcel) }
     invariant if parcels.is_empty() {
       every i in 0..done { not @owes(peer, topics[i]) }
     }

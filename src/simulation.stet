@@ -262,7 +262,6 @@ fn Simulation.send_all_offers(edit self) {
 
   for from in 0..@cluster.regions.size {
     invariant every id in 0..from { @outages.is_stopped(id) or has_offered_to_all(@cluster, id) }
-    invariant stays_quiet(@outages, old @cluster, @cluster)
 
     if @is_running(from) { @send_offers(from) }
   }
@@ -312,6 +311,7 @@ fn Simulation.carry_messages(edit self) {
   while at < @cluster.in_flight.size {
     invariant identical(@outages, old @outages) and respects(@outages, old @cluster, @cluster)
     invariant stays_quiet(@outages, old @cluster, @cluster)
+    invariant 0 <= at <= @cluster.in_flight.size  // The proof is slow to find without this.
     invariant @traffic.lost >= old @traffic.lost
     invariant if @is_perfect() { at == 0 and @traffic.lost == old @traffic.lost }
 

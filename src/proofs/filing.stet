@@ -79,13 +79,6 @@ proof fn files_bulletin(parcels: [Parcel], from: Size, to: Size, regions: [Regio
     }
   } by {
     has_original(now.disk.archive, parcel.facts[i], parcel.topic, parcel.first + i, regions)
-    has_original(
-      regions[from].disk.archive,
-      parcel.facts[i],
-      parcel.topic,
-      parcel.first + i,
-      regions,
-    )
   }
 }
 
@@ -93,8 +86,6 @@ proof fn has_original(archive: Archive, fact: Fact, topic: Topic, at: Int, regio
   require is_faithful(archive, regions), is_original(fact, topic, at, regions)
   require 0 <= at < archive.count(topic)
   claim archive.has(fact)
-
-  prove archive.facts(topic)[at] == fact
 }
 
 // No two scores have the same topic.

@@ -129,9 +129,8 @@ proof fn lists_are_equal(a: [Score], b: [Score], size: Int, done: Int) {
   claim a == b
   decreases a.size - done
 
+  // Each list's next score is at least as good as the other's, so they're the same score.
   if done < a.size { next_is_no_worse(a, b, size, done) }
-  if done < b.size {
-    next_is_no_worse(b, a, size, done)
-    lists_are_equal(a, b, size, done + 1)
-  }
+  if done < b.size { next_is_no_worse(b, a, size, done) }  // This is the other way round.
+  if done < b.size { lists_are_equal(a, b, size, done + 1) }
 }
