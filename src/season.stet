@@ -47,7 +47,7 @@ type Season {
   }
 
 pub fn run(plan: Plan) -> Simulation {
-  claim result.cluster.has_settled()
+  claim result.cluster.has_settled() and result.has_settled_in_groups()
 
   var season = Season {
     plan,
