@@ -1,7 +1,7 @@
 # Notes
 
 ## Open questions about the spec
-None.
+- **Does relaying have to be cheap with hundreds of regions?** Here each region checks the others' news with every peer, so those bytes grow with the square of the number of regions. That's within the limit for 8 regions, but on the default season it's 17 times the bytes with 100, and more than copying everything with 300. A region could wait for the source to say that everyone has its news, but news would then be slower to get round an outage.
 
 ## Rules that must always hold
 1. Once exchanges settle, every region shows exactly the top list that all the valid scores give.
@@ -30,3 +30,4 @@ None.
 - A random season never stops its last running region. That one restarts at once.
 - A relaying region asks a peer what it holds before it passes anything on, so news takes two rounds to get through each carrier. A region's own news goes out at once.
 - A question that hasn't been answered is something left to send. So with `--relay` the lists can all be right a round before they're "Settled", and a restarted region asks its questions again.
+- A random season's moderators pick from their own region's list, which relaying can bring up to date sooner. So if anything goes wrong, the same seed can give other removals with `--relay`, and so other lists and slightly different bytes for "copying everything".

@@ -46,8 +46,49 @@ A region keeps every score that it records. It sends each peer its removals, and
 
 The exit code is 1 for a mistake in a scenario, 2 for a wrong option or unreadable input, and 3 if the output was lost.
 
+Both commands take `--brief`, which leaves out the number of rounds and the traffic, so that outcomes can be compared across seeds.
+
+## Relaying
+By default a region sends only its own news, so one cut link leaves lists wrong for as long as it lasts. With `--relay`, on either command, a region also passes on every removal that it has heard of, and other regions' scores that are on its own list. Here west carries the news both ways:
+
+    $ tmp/main play --relay --brief - <<END
+    regions east west south
+    top 2
+    score east mallory 9999
+    score east ann 90
+    settle
+    score east bob 70
+    score south cy 80
+    cut east south
+    disqualify east mallory 9999
+    settle
+    END
+    At the end:
+    #  east    west    south   all valid scores
+    1  ann 90  ann 90  ann 90  ann 90
+    2  cy 80   cy 80   cy 80   cy 80
+    Settled. Every list equals the one from all valid scores.
+
+A *group* is all the running regions that uncut links join, directly or through other running regions. If exchanges settle and no group holds every region, the line under the lists names the groups. With `stop west` at the end of that scenario, it reads:
+
+    Settled in groups: east | south. Lists that differ from all valid scores: 0.
+
+A region isn't told what's down, so it asks. It sends each peer a *bulletin*, which names a score by its region and serial number, and a region's removals by how many there are. The news itself follows only if the peer answers that it's behind. So when nothing goes wrong, no more scores or removals are sent, but the questions and answers cost messages and bytes:
+
+| Season | `--relay` | Scores | Removals | Messages | Bytes | Bytes saved |
+|-|-|-:|-:|-:|-:|-:|
+| 8 regions | no | 91,229 | 401,639 | 90,509 | 12,821,684 | 86.9% |
+| | yes | 140,342 | 451,639 | 190,457 | 26,666,186 | 72.9% |
+| 100 regions | no | 101,680 | 5,937 | 52,359 | 2,654,336 | 97.8% |
+| | yes | 177,502 | 42,680 | 1,085,471 | 45,437,077 | 62.5% |
+
+    tmp/main simulate --top 100 --regions 8 --scores 1000000 --players 200000 --disqualify 5000 --remove 2000 --restarts 50 --rounds 1000
+    tmp/main simulate --regions 100
+
+That's 2.1 times the bytes with 8 regions, and 17 times with 100. Every pair of regions compares notes, so the cost grows with the square of their number, and with the length of the list. With `--regions 300`, or `--regions 100 --top 100`, relaying sends more bytes than copying everything. `--regions 600` takes about 40 seconds and 1.3 GB to simulate.
+
 ## What's proved
-These hold for any number of regions, any list size, and any order of scores, removals, restarts and lost, late or repeated messages. They assume that disks survive and that messages aren't altered, and they don't rule out a crash, as from running out of memory.
+Unless they say otherwise, these hold with or without relaying, for any number of regions, any list size, and any order of scores, removals, restarts and lost, late or repeated messages. They assume that disks survive and that messages aren't altered, and they don't rule out a crash, as from running out of memory.
 
 **The lists**
 - Once no region has anything left to send, every region's list equals the one computed from all valid scores.
@@ -58,16 +99,23 @@ These hold for any number of regions, any list size, and any order of scores, re
 **What's sent**
 - An offer holds exactly the sender's own listed scores and removals that the peer hasn't confirmed. So a held-back or confirmed score isn't sent, except to name it in a disqualification.
 - A delivered offer teaches its receiver all that it holds, and gets a receipt. A delivered receipt is remembered until that region restarts, after which it offers its listed scores and its removals again.
-- Once exchanges have settled and the last message is gone, a round sends nothing.
+- Once no region has anything left to send and the last message is gone, a round sends nothing.
+
+**Relaying**
+- Once exchanges settle, every member of a group shows the list computed from all that the group's members hold. If the group holds every region, that's the list from all valid scores, even with links cut.
+- Once exchanges have settled and no message is left on a working link, nothing more arrives anywhere until there's a score, a removal, a restart or a mended link.
+- A bulletin has no score that's off its sender's list. It leaves out what the peer has answered that it holds, unless the sender has restarted since.
+- A delivered bulletin teaches its receiver all that it holds, and a relayed score or removal is exactly the one that its source has.
+- `settle` doesn't stop, and groups aren't reported, while there's anything left to send over a working link. Working links join each reported group, and none leads out of it.
 
 **Settling**, counted from the last score, removal or restart
-- With every region running, exchanges have settled after two rounds in which no message is lost or left in flight. Those needn't be in a row, since no lost, late or repeated message undoes any progress.
-- With no faults and nothing down, every round is like that, so `settle` takes at most two. Every round comes to an end, whatever the faults.
+- Without relaying, and with every region running, exchanges have settled after two rounds in which no message is lost or left in flight. Those needn't be in a row, since no lost, late or repeated message undoes any progress. With relaying, the lists are right by then too, but there may be bulletins left to send.
+- With no faults and nothing down, every round is like that, so without relaying `settle` takes at most two. Every round comes to an end, whatever the faults.
 - If `simulate` finishes, its season has settled.
 
 **The simulated network**
 - A stopped region sends nothing, and nothing about it changes. What it sent before it stopped can still arrive.
-- No score, removal or receipt crosses a link while it's cut, in either direction. A message that's delayed until the link is mended can still arrive.
+- No message crosses a link while it's cut, in either direction, though relayed news can go round it. A message that's delayed until the link is mended can still arrive.
 - A message is counted as lost exactly when it has left the network without ever arriving.
 - The list called "all valid scores" is the right one for every score and removal that the simulation was given, and for no others.
 - In a scenario, those are one for each `score`, `disqualify` and `remove` line, with that line's player and points. This starts from lines that are already split into words, and stops at the lists that the report is made from.
@@ -76,10 +124,13 @@ src/rules.stet defines a right list. The claims are beside the code, mostly in s
 
 ## What's only tested
 - That `settle` finishes when faults are on, which depends on the random numbers, or while a region or a link is down.
+- That `settle` finishes with relaying. With no faults and nothing down it takes at most three rounds.
+- That relaying sends no more scores or removals when nothing goes wrong, and at most two and a half times the bytes on the season of 8 regions.
+- Which of its three forms the line under the lists takes, beyond the above, and the order of the groups in it.
 - That loss, delay and repeats happen about as often as they're asked to.
 - Splitting a scenario into words, its error messages, and that its other instructions, such as `stop` and `cut`, act on what they name.
 - Which of a player's equal scores `disqualify` picks, and which region a `disqualify` or a `remove` starts from.
 - That the list size is the one that was asked for, and that a random season has as many scores, removals and restarts as were asked for.
 - The other traffic figures, the printed report and the exit codes. Random scenarios compare the printed lists with a separate, plain model.
 
-Each report also checks, as it runs, that settled lists equal the one computed from all valid scores.
+Each report also checks, as it runs, that the lists equal the one computed from all valid scores whenever it says so.
