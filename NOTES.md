@@ -1,7 +1,7 @@
 # Notes
 
 ## Open questions about the spec
-- **Does relaying have to be cheap with hundreds of regions?** Here each region checks the others' news with every peer, so those bytes grow with the square of the number of regions. That's within the limit for 8 regions, but on the default season it's 17 times the bytes with 100, and more than copying everything with 300. A region could wait for the source to say that everyone has its news, but news would then be slower to get round an outage.
+- **Is a score held back if it was sent once, and has since dropped off the list?** Here it isn't, even if no peer confirmed it, so its disqualification is sent. A peer may hold that score, and would show it when a place opened, against rule 1.
 
 ## Rules that must always hold
 1. Once exchanges settle, every region shows exactly the top list that all the valid scores give.
@@ -16,15 +16,18 @@
 10. With relaying, once exchanges settle, each group shows the one list that's right for all that its members hold. If it holds every region, that's the list from all valid scores.
 11. Relayed news doesn't circle for ever: once exchanges have settled and the last message is gone, nothing more passes over a working link until something changes.
 12. In a run with no faults, stops, restarts or cuts, relaying adds nothing to the scores and removals that are sent.
+13. A region keeps a disqualification to itself exactly when it's holding that score back: it recorded the score, has never sent it, and doesn't have it on its list. A restart changes none of that.
+14. A kept disqualification costs no messages and no bytes, and isn't something left to send.
 
 ## Other rules
 - Removing a player is a permanent ban. It covers all of that player's scores in every region, even those recorded later.
 - The earlier score wins a tie, by the time that its region stamped on it, then the lower-numbered region, and then the score that region recorded first.
 - A scenario's names match byte for byte, and removing a misspelled name gives no warning.
 - Any region may disqualify any score or remove any player, even one that it has never seen.
-- A removal that's given twice counts as two, and each is sent. A random season may pick the same score or player more than once.
-- A disqualification goes to every region and spells out its score, even one that was held back. Rule 5 is about scores that are sent to be listed.
-- Receipts aren't saved. After a restart, a region offers every peer its listed scores and all its removals again.
+- A removal that's given twice counts as two. If a region sent the first, it sends the second too. A random season may pick the same score or player more than once.
+- A disqualification that isn't kept goes to every region and spells out its score, even one that another region is holding back. Rule 5 is about scores that are sent to be listed.
+- A score counts as sent once it's in a message, even one that's lost to a cut link or a stopped peer. One that was on the list only between two exchanges hasn't been sent.
+- Receipts aren't saved. After a restart, a region offers every peer its listed scores and its removals again, apart from the disqualifications that it kept.
 - A message that's already in flight can arrive after its sender has stopped. It's lost if its receiver is stopped, or its link is cut, when it would arrive.
 - A region's disk only grows. It keeps removed scores too, though they never count again, and a restart reads all of it.
 - A random season never stops its last running region. That one restarts at once.
