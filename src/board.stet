@@ -55,6 +55,12 @@ pub fn Board.top(self, size: TopSize) -> List<Score> {
   @bests.top(size)
 }
 
+pub fn Board.lists(self, score: Score, size: TopSize) -> Bool {
+  claim result == @top_list(size).has(score)
+
+  @bests.has_in_top(score, size)
+}
+
 pub spec fn Board.top_list(self, size: TopSize) -> [Score] { @bests.in_order().first_items(size) }
 
 // A board's list is the right one for the facts that it has learned.

@@ -1,5 +1,5 @@
 import ./reference
-import ./samples { ann, bob, recorded, score_of }
+import ./samples { ann, bob, cy, recorded, score_of }
 
 fn board_of(facts: [Fact]) -> Board {
   var board = Board.new()
@@ -23,6 +23,14 @@ test "a removed score doesn't come back, whether it's late or repeated" {
   removal = Fact.removal(each(Removal.disqualify(cheat), Removal.remove_player(ann)))
   expect board_of([:score(fair), removal, :score(cheat)]).top(5) == [fair]
   expect board_of([:score(fair), :score(cheat), removal, :score(cheat)]).top(5) == [fair]
+}
+
+test "a score is listed only if it's its player's best, and there's a place for it" {
+  scores = [score_of(ann, 30), score_of(ann, 20), score_of(bob, 10), score_of(cy, 10, time: 1)]
+  board = board_of(recorded(scores))
+  size = each(1..=4)
+  expect scores.filter(score => board.lists(score, size)) == board.top(size)
+  expect not board.lists(score_of(bob, 99), size)
 }
 
 // There are few values, so that ties, repeats and removals that hit are all common.

@@ -63,3 +63,10 @@ pub fn Ranking.top(self, size: TopSize) -> List<Score> {
 
   top
 }
+
+// A list can be long, so this counts the better scores by the block, and doesn't go through them.
+pub fn Ranking.has_in_top(self, score: Score, size: TopSize) -> Bool {
+  claim result == @in_order().first_items(size).has(score)
+
+  @by_rank.has(score.rank()) and @by_rank.iter().less_than(score.rank()).count() < size
+}
