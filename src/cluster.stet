@@ -261,7 +261,7 @@ pub fn Cluster.send_offers(edit self, from: Size) -> List<Message> {
   claim @in_flight == old @in_flight + result.map(message => Packet { message })
 
   var sent = List<Message>()
-  for to, made in take @regions[from].offers() {
+  for to, made in take @regions[from].send_offers() {
     invariant every message in sent { message.to < to }
 
     if made is some(offer) { sent.push(Message { from, to, body: :offer(offer) }) }

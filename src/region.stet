@@ -70,6 +70,8 @@ pub spec fn Receipt.answers(self, offer: Offer) -> Bool {
 pub data Disk {
   scores: List<Score> = [],      // Recorded here, in order of serial.
   removals: List<Removal> = [],  // Decided here.
+  // Its own scores that a peer may have seen. Receipts can't say, since they get lost or forgotten.
+  disclosed: Set<Score> = Set(),
   received: List<Fact> = [],
   archive: Archive = Archive.new(),  // What it has received, by topic, if it relays.
 }
@@ -124,6 +126,8 @@ pub spec fn Region.has_recorded(self, score: Score) -> Bool {
   @disk.scores.get(score.serial) == score
 }
 
+pub spec fn Region.has_disclosed(self, score: Score) -> Bool { @disk.disclosed.has(score) }
+
 // True if the score was recorded here, or the removal was decided here.
 pub spec fn Region.is_source_of(self, fact: Fact) -> Bool {
   is_among(fact, @disk.removals, @disk.scores)
@@ -140,6 +144,11 @@ pub spec fn Region.follows(self, earlier: Region) -> Bool {
     and every fact: Fact {
       if earlier.knows(fact) { @knows(fact) }
     }
+}
+
+// True if nothing about it has changed but its record of what it has disclosed.
+pub spec fn Region.has_only_sent_since(self, earlier: Region) -> Bool {
+  identical(self, Region { ..earlier, disk: Disk { ..earlier.disk, disclosed: @disk.disclosed } })
 }
 
 pub spec fn Region.keeps_receipts_of(self, earlier: Region) -> Bool {
@@ -160,6 +169,15 @@ pub spec fn Region.should_offer(self, peer: Size, offer: Offer) -> Bool {
         == (score.region == @id
           and @top_list().has(score)
           and not confirmed.serials.has(score.serial))
+    }
+}
+
+// True if there's the right offer for each peer that needs one, by its id, and for no other region.
+pub spec fn Region.should_send(self, offers: [Offer?]) -> Bool {
+  offers.size == @confirmed.size
+    and (every peer, made in offers { (made is none) == (peer == @id or @is_done_with(peer)) })
+    and every peer, made in offers {
+      if made is some(offer) { @should_offer(peer, offer) }
     }
 }
 
@@ -272,13 +290,30 @@ pub fn Region.remove(edit self, removal: Removal) {
 // The offer for each region, by its id, or none where there's nothing to send. They're made
 // together because finding the listed scores means going through the whole list.
 pub fn Region.offers(self) -> List<Offer?> {
-  claim result.size == @confirmed.size
-  claim every peer, made in result { (made is none) == (peer == @id or @is_done_with(peer)) }
-  claim every peer, made in result {
-    if made is some(offer) { @should_offer(peer, offer) }
+  claim @should_send(result)
+
+  @offers_of(@own_listed_scores())
+}
+
+// Returns its offers, having saved that their scores are out.
+pub fn Region.send_offers(edit self) -> List<Offer?> {
+  claim @should_send(result) and @has_only_sent_since(old self)
+  claim every score: Score {
+    @has_disclosed(score)
+      == ((old self).has_disclosed(score) or (score.region == @id and @top_list().has(score)))
   }
 
-  listed = @top().filter(score => score.region == @id)
+  listed = @own_listed_scores()
+  @disk.disclosed.extend(listed)
+  @offers_of(listed)
+}
+
+fn Region.own_listed_scores(self) -> List<Score> { @top().filter(score => score.region == @id) }
+
+fn Region.offers_of(self, listed: [Score]) -> List<Offer?> {
+  proved require listed == @top_list().filter(score => score.region == @id)
+  claim @should_send(result)
+
   List.filled_by(@confirmed.size, peer => if peer == @id { none } else { @offer_for(peer, listed) })
 }
 

@@ -5,7 +5,7 @@ fn new_pair() -> (Region, Region) { (Region(0, 2, top_size: 1), Region(1, 2, top
 
 // Delivers an offer and its receipt, and returns the scores that were sent.
 fn send(edit from: Region, edit to: Region) -> List<Score> {
-  offer = from.offers()[to.id] else return []
+  offer = from.send_offers()[to.id] else return []
   from.confirm(to.id, to.accept(from.id, offer))
   offer.scores
 }
@@ -96,6 +96,17 @@ test "a restart keeps held-back scores, removals and serials" {
   east.restart()
   expect east.top() == [hidden]
   expect east.record(ann, 1, time: 3).serial == 3
+}
+
+test "a region remembers what it has sent, with no receipt and after a restart" {
+  var (east, _) = new_pair()
+  _ = east.record(ann, 10, time: 0)
+  best = east.record(bob, 20, time: 1)
+  expect east.disk.disclosed.is_empty()
+
+  _ = east.send_offers()
+  east.restart()
+  expect east.disk.disclosed == Set.of([best])
 }
 
 // Three relaying regions whose lists have one place.
