@@ -6,6 +6,9 @@
 // removal lifts it onto the list, the next offer has it, so releasing a score takes no message of
 // its own.
 //
+// No peer has seen a held-back score, so a region that disqualifies one of its own tells nobody. A
+// score that has ever been sent isn't held back, however low it has dropped since.
+//
 // A region that relays also sends bulletins, about other regions' removals and listed scores. A
 // bulletin asks what the peer holds, and only carries what the peer has said that it's behind on.
 import bytes { Bytes }
@@ -69,7 +72,8 @@ pub spec fn Receipt.answers(self, offer: Offer) -> Bool {
 // All that survives a restart.
 pub data Disk {
   scores: List<Score> = [],      // Recorded here, in order of serial.
-  removals: List<Removal> = [],  // Decided here.
+  removals: List<Removal> = [],  // Decided here, and sent to every peer.
+  kept: List<Removal> = [],      // Decided here, and never sent.
   // Its own scores that a peer may have seen. Receipts can't say, since they get lost or forgotten.
   disclosed: Set<Score> = Set(),
   received: List<Fact> = [],
@@ -77,7 +81,7 @@ pub data Disk {
 }
 
 spec fn Disk.has(self, fact: Fact) -> Bool {
-  @received.has(fact) or is_among(fact, @removals, @scores)
+  @received.has(fact) or is_among(fact, @removals, @scores) or is_among(fact, @kept, [])
 }
 
 // What one peer has confirmed. Forgetting it only costs a resend.
@@ -128,7 +132,17 @@ pub spec fn Region.has_recorded(self, score: Score) -> Bool {
 
 pub spec fn Region.has_disclosed(self, score: Score) -> Bool { @disk.disclosed.has(score) }
 
-// True if the score was recorded here, or the removal was decided here.
+pub spec fn Region.holds_back(self, score: Score) -> Bool {
+  @has_recorded(score) and not @has_disclosed(score) and not @top_list().has(score)
+}
+
+pub spec fn Region.should_keep(self, removal: Removal) -> Bool {
+  removal is :disqualify(score) and @holds_back(score)
+}
+
+pub spec fn Region.has_kept(self, fact: Fact) -> Bool { is_among(fact, @disk.kept, []) }
+
+// True if the score was recorded here, or the removal was decided here and is for sending.
 pub spec fn Region.is_source_of(self, fact: Fact) -> Bool {
   is_among(fact, @disk.removals, @disk.scores)
 }
@@ -280,11 +294,44 @@ pub fn Region.record(edit self, player: Player, points: Int, time: Int) -> Score
 
 pub fn Region.remove(edit self, removal: Removal) {
   claim @facts() == (old self).facts() + [Fact.removal(removal)]
-  claim identical(@disk, Disk { ..old @disk, removals: old @disk.removals + [removal] })
+  claim if (old self).should_keep(removal) {
+    identical(@disk, Disk { ..old @disk, kept: old @disk.kept + [removal] })
+  } else {
+    identical(@disk, Disk {
+      ..old @disk,
+      removals: old @disk.removals + [removal],
+      disclosed: @disk.disclosed,
+    })
+  }
+
+  claim every score: Score {
+    @has_disclosed(score)
+      == ((old self).has_disclosed(score)
+        or (removal == :disqualify(score)
+          and score.region == @id
+          and not (old self).holds_back(score)))
+  }
+
   claim identical(@confirmed, old @confirmed)
 
-  @disk.removals.push(removal)
+  if removal is :disqualify(score) and @is_held_back(score) {
+    @disk.kept.push(removal)
+  } else {
+    @disk.removals.push(removal)
+
+    // It spells out its score, so if it's given again, that one is sent too.
+    if removal is :disqualify(score) and score.region == @id { @disk.disclosed.add(score) }
+  }
+
   @board.learn(:removal(removal))
+}
+
+fn Region.is_held_back(self, score: Score) -> Bool {
+  claim result == @holds_back(score)
+
+  @disk.scores.get(score.serial) == score
+    and not @disk.disclosed.has(score)
+    and not @board.lists(score, @top_size)
 }
 
 // The offer for each region, by its id, or none where there's nothing to send. They're made
@@ -535,7 +582,7 @@ fn board_from(disk: Disk) -> Board {
 
   var board = Board.new()
   board.learn_all(disk.received)
-  board.learn_all(facts_of(disk.removals, disk.scores))
+  board.learn_all(facts_of(disk.removals + disk.kept, disk.scores))
   board
 }
 

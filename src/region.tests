@@ -109,6 +109,43 @@ test "a region remembers what it has sent, with no receipt and after a restart" 
   expect east.disk.disclosed == Set.of([best])
 }
 
+test "a kept disqualification is never offered, and its score never returns" {
+  var (east, west) = new_pair()
+  hidden = east.record(ann, 10, time: 0)
+  _ = east.record(bob, 20, time: 1)
+  _ = send(edit east, edit west)
+  if each(false, true) { east.restart() }
+  east.remove(:disqualify(hidden))
+  if each(false, true) { east.restart() }
+
+  east.remove(:remove_player(bob))
+  expect east.top().is_empty()
+  expect east.offers()[west.id]?.removals == [Removal.remove_player(bob)]
+}
+
+test "a score that was sent isn't held back when it drops off the list, confirmed or not" {
+  var (east, west) = new_pair()
+  cheat = east.record(ann, 10, time: 0)
+  receipt = west.accept(east.id, east.send_offers()[west.id] else panic("there's a score to offer"))
+  if each(false, true) { east.confirm(west.id, receipt) }
+  _ = east.record(bob, 20, time: 1)
+  if each(false, true) { east.restart() }
+
+  east.remove(:disqualify(cheat))
+  east.remove(:remove_player(bob))
+  _ = send(edit east, edit west)
+  expect west.top().is_empty()
+}
+
+test "a disqualification that's given twice is kept both times, or sent both times" {
+  (points, sent) = each((10, 0), (30, 2))
+  var (east, west) = new_pair()
+  _ = east.record(bob, 20, time: 0)
+  score = east.record(ann, points, time: 1)
+  for _ in 0..2 { east.remove(:disqualify(score)) }
+  expect east.offers()[west.id]?.removals == List.filled(sent, Removal.disqualify(score))
+}
+
 // Three relaying regions whose lists have one place.
 fn new_trio() -> (Region, Region, Region) { (new_carrier(0), new_carrier(1), new_carrier(2)) }
 

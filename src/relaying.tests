@@ -62,7 +62,7 @@ fn Simulation.held_by(self, group: [Size]) -> List<Fact> {
     disk = @cluster.regions[id].disk
     disk.received
       + disk.scores.map(score => Fact.score(score))
-      + disk.removals.map(removal => Fact.removal(removal))
+      + (disk.removals + disk.kept).map(removal => Fact.removal(removal))
   })
 }
 
