@@ -167,3 +167,63 @@ test "news is relayed down a chain whatever the network does, after its source h
   simulation.settle()
   expect simulation.tops().all(top => top == [fair])
 }
+
+// What's held back is judged here from the traffic, and not from what the regions remember.
+fn Simulation.held_back_scores(self) -> List<Score> {
+  @cluster.regions.flat_map(region => region.disk.scores.filter(score => {
+    not @traffic.shared.has(score)
+      and not region.top().has(score)
+      and not @cluster.history.has(:removal(:disqualify(score)))
+  }))
+}
+
+// Region 0 starts with a held-back score, and every region ends up restarted.
+fn after_steps(steps: [Step], size: Few, seed: Int) -> Simulation {
+  var simulation = Simulation(3, top_size: size + 1, seed: seed, relays: each(false, true))
+  for points in 0..2 { _ = simulation.record(0, ann, points, time: 0) }
+  for step in steps { simulation.take_step(step) }
+  simulation.restart_all()
+  simulation.faults = Faults { loss: 30, delay: 30, repeat: 30 }
+  simulation
+}
+
+fn Simulation.restart_all(edit self) {
+  for region in 0..@cluster.regions.size { @restart(region) }
+}
+
+test "disqualifying every held-back score adds nothing to the traffic" (
+  steps: List<Step>,
+  size: Few,
+  seed: Int,
+) {
+  var plain = after_steps(steps, size, seed)
+  plain.settle()
+  var voided = copy plain
+  for score in plain.held_back_scores() { voided.remove(score.region, :disqualify(score)) }
+  expect not voided.can_make_progress()
+
+  plain.restart_all()
+  plain.settle()
+  voided.restart_all()
+  voided.settle()
+  expect voided.traffic.sent == plain.traffic.sent
+  expect (voided.traffic.messages, voided.rounds) == (plain.traffic.messages, plain.rounds)
+}
+
+// From the lowest up, so that each score is as far off its list as it can be.
+test "once each region has disqualified all its own scores, no region shows any" (
+  steps: List<Step>,
+  size: Few,
+  seed: Int,
+) {
+  var simulation = after_steps(steps, size, seed)
+  scores = simulation.cluster.regions.flat_map(region => region.disk.scores)
+  for score in reverse scores.sorted_by(score => score.rank()) {
+    simulation.remove(score.region, :disqualify(score))
+  }
+
+  simulation.restart_all()
+  for region in 0..3 { simulation.mend(region, (region + 1) % 3) }
+  simulation.settle()
+  expect simulation.tops().all(top => top.is_empty())
+}
