@@ -9,7 +9,7 @@ import ./relay { Archive, Holding, Parcel, Topic, topic_of }
 import ./rules { accounts_for, beats, is_in_order, is_top_list, is_valid }
 import ./scores { Fact, Player, Removal, Score, TopSize }
 
-part proofs/agreement, proofs/filing, proofs/groups, proofs/settling
+part proofs/agreement, proofs/filing, proofs/groups, proofs/keeping, proofs/settling
 
 pub type Body = offer(Offer) | receipt(Receipt) | bulletin(List<Parcel>) | answer(List<Holding>)
 pub data Message { from: Size, to: Size, body: Body }
@@ -60,6 +60,8 @@ pub type Cluster {
   // Nothing is ever lost: each score and removal is still on the disk of the region that it began
   // in.
   claim every fact in @history { is_at_home(fact, @regions) }
+  // No other region knows of a held-back score, or hears of a kept disqualification.
+  claim every region in @regions { knows_no_secret(region, @regions) }
   // A region only believes that a peer has something if it does.
   claim every sender in @regions {
     every peer, confirmed in sender.confirmed {
@@ -126,6 +128,12 @@ pub spec fn Cluster.differs_only_in(self, id: Size, earlier: Cluster) -> Bool {
     and every other, region in @regions { other == id or identical(region, earlier.regions[other]) }
 }
 
+// True if no region is any different, except in what it has disclosed.
+pub spec fn Cluster.has_only_sent_since(self, earlier: Cluster) -> Bool {
+  @regions.size == earlier.regions.size
+    and every id, region in @regions { region.has_only_sent_since(earlier.regions[id]) }
+}
+
 // True if nothing has happened since then but messages: no score, no removal and no restart.
 pub spec fn Cluster.continues(self, earlier: Cluster) -> Bool {
   (@top_size, @relays, @regions.size) == (earlier.top_size, earlier.relays, earlier.regions.size)
@@ -135,13 +143,30 @@ pub spec fn Cluster.continues(self, earlier: Cluster) -> Bool {
         and region.keeps_receipts_of(earlier.regions[id])
         and region.disk.scores == earlier.regions[id].disk.scores
         and region.disk.removals == earlier.regions[id].disk.removals
+        and region.disk.kept == earlier.regions[id].disk.kept
     }
 }
 
 spec fn is_at_home(fact: Fact, regions: [Region]) -> Bool {
   match fact {
     :score(score) => regions.get(score.region) is some(home) and home.has_recorded(score)
+    :removal(removal) =>
+      regions.any(home => home.disk.removals.has(removal) or home.disk.kept.has(removal))
+  }
+}
+
+spec fn is_public(fact: Fact, regions: [Region]) -> Bool {
+  match fact {
+    :score(score) => regions.get(score.region) is some(home) and home.has_disclosed(score)
     :removal(removal) => regions.any(home => home.disk.removals.has(removal))
+  }
+}
+
+spec fn knows_no_secret(region: Region, regions: [Region]) -> Bool {
+  every fact: Fact {
+    if region.knows(fact) {
+      region.is_source_of(fact) or region.has_kept(fact) or is_public(fact, regions)
+    }
   }
 }
 
@@ -161,7 +186,10 @@ spec fn has_removals(peer: Region, home: Region, count: Int) -> Bool {
 spec fn is_original(fact: Fact, topic: Topic, at: Int, regions: [Region]) -> Bool {
   home = regions.get(topic.source()) else return false
   match fact {
-    :score(score) => topic == topic_of(score) and at == 0 and home.has_recorded(score)
+    :score(score) => topic == topic_of(score)
+      and at == 0
+      and home.has_recorded(score)
+      and home.has_disclosed(score)
     :removal(removal) => topic is :removals(_) and home.disk.removals.get(at) == removal
   }
 }
@@ -174,7 +202,9 @@ spec fn is_faithful(archive: Archive, regions: [Region]) -> Bool {
 
 spec fn has_filed_all(region: Region) -> Bool {
   every fact: Fact {
-    if region.knows(fact) { region.is_source_of(fact) or region.disk.archive.has(fact) }
+    if region.knows(fact) {
+      region.is_source_of(fact) or region.has_kept(fact) or region.disk.archive.has(fact)
+    }
   }
 }
 
@@ -189,7 +219,7 @@ spec fn is_truthful(message: Message, regions: [Region]) -> Bool {
   to = regions.get(message.to) else return false
   match message.body {
     :offer(offer) => has_removals(to, from, offer.first_removal)
-      and (every score in offer.scores { from.has_recorded(score) })
+      and (every score in offer.scores { from.has_recorded(score) and from.has_disclosed(score) })
       and every i, removal in offer.removals {
         from.disk.removals.get(offer.first_removal + i) == removal
       }
@@ -257,12 +287,31 @@ pub fn Cluster.send_offers(edit self, from: Size) -> List<Message> {
       and @regions[from].should_offer(message.to, offer)
   }
 
-  claim identical(self, Cluster { ..old self, in_flight: @in_flight })
+  claim identical(self, Cluster { ..old self, regions: @regions, in_flight: @in_flight })
+  claim @differs_only_in(from, old self) and @has_only_sent_since(old self)
   claim @in_flight == old @in_flight + result.map(message => Packet { message })
 
+  offers = @regions[from].send_offers()
+  prove every packet in @in_flight { is_truthful(packet.message, @regions) } by {
+    stays_truthful(old @regions, @regions)
+  }
+
+  prove every score in @regions[from].top_list() {
+    if score.region == from {
+      @regions[from].has_recorded(score) and @regions[from].has_disclosed(score)
+    }
+  } by {
+    @regions[from].is_right()
+  }
+
+  prove every to in 0..@regions.size {
+    has_removals(@regions[to], @regions[from], @regions[from].confirmed[to].removal_count)
+  }
+
   var sent = List<Message>()
-  for to, made in take @regions[from].send_offers() {
+  for to, made in take offers {
     invariant every message in sent { message.to < to }
+    invariant every message in sent { is_truthful(message, @regions) }
 
     if made is some(offer) { sent.push(Message { from, to, body: :offer(offer) }) }
   }
@@ -387,7 +436,21 @@ pub fn Cluster.deliver(edit self, index: Size) -> Message? {
     }
   }
 
+  prove every fact: Fact {
+    if @regions[message.to].knows(fact) { receiver.knows(fact) or message.has(fact) }
+  }
+
+  prove every fact: Fact {
+    if message.has(fact) and not @relays { @regions[message.from].is_source_of(fact) }
+  }
+
   proof files_message(message, old @regions, @regions[message.to])
+  prove if @relays { has_filed_all(@regions[message.to]) }
+  prove every region in @regions { knows_no_secret(region, @regions) } by {
+    brings_only_public_facts(message, old @regions)
+    stays_public(old @regions, @regions)
+  }
+
   reply = Message { from: message.to, to: message.from, body }
   @in_flight.push(Packet { message: reply })
   reply

@@ -109,8 +109,19 @@ pub type Region {
   claim every fact: Fact {
     if @disk.archive.has(fact) { @knows(fact) }
   }
+  // It only keeps the disqualification of a score of its own that it has never let out.
+  claim every removal in @disk.kept {
+    removal is :disqualify(score) and @has_recorded(score) and not @has_disclosed(score)
+  }
+  claim every score: Score {
+    if score.region == @id and @disk.removals.has(:disqualify(score)) { @has_disclosed(score) }
+  }
   // It never forgets a score or a removal, even in a restart.
   claim every method { @follows(old self) }
+  claim every method except [remove] { @disk.kept == old @disk.kept }
+  claim every method except [remove, send_offers] {
+    identical(@disk.disclosed, old @disk.disclosed)
+  }
   // Only a restart makes it forget what a peer has confirmed.
   claim every method except [restart] { @keeps_receipts_of(old self) }
   claim every method except [restart] { @ledger.extends(old @ledger) }
@@ -155,6 +166,10 @@ pub spec fn Region.follows(self, earlier: Region) -> Bool {
     and @relays == earlier.relays
     and earlier.disk.scores.is_prefix_of(@disk.scores)
     and earlier.disk.removals.is_prefix_of(@disk.removals)
+    and earlier.disk.kept.is_prefix_of(@disk.kept)
+    and (every score: Score {
+      if earlier.has_disclosed(score) { @has_disclosed(score) }
+    })
     and every fact: Fact {
       if earlier.knows(fact) { @knows(fact) }
     }
@@ -314,6 +329,7 @@ pub fn Region.remove(edit self, removal: Removal) {
 
   claim identical(@confirmed, old @confirmed)
 
+  proof @is_right()
   if removal is :disqualify(score) and @is_held_back(score) {
     @disk.kept.push(removal)
   } else {

@@ -78,7 +78,7 @@ spec fn stays_quiet(outages: Outages, earlier: Cluster, now: Cluster) -> Bool {
   if is_quiet(outages, earlier) {
     is_quiet(outages, now)
       and now.arrived.count == earlier.arrived.count
-      and identical(now.regions, earlier.regions)
+      and now.has_only_sent_since(earlier)
   }
 }
 
@@ -269,6 +269,7 @@ fn Simulation.send_all_offers(edit self) {
 
 fn Simulation.send_offers(edit self, from: Size) {
   proved require not @outages.is_stopped(from)
+  claim Ranking.top.calls.size <= 1
   claim only_adds_messages(old @cluster, @cluster) and @traffic.lost == old @traffic.lost
   claim if (old @cluster).has_settled() { @is_silent_since(old self) }
   claim has_offered_to_all(@cluster, from)

@@ -66,11 +66,13 @@ proof fn Cluster.lists_what_it_knows(self, truth: [Score], id: Size, count: Int)
   }
 }
 
-// Every removal has reached every region, so each one is right about the scores that it knows.
+// Every removal has reached every region that it matters to, so each one is right about the scores
+// that it knows.
 proof fn Cluster.judges_rightly(self, id: Size, score: Score) {
   require @has_settled(), id < @regions.size, @regions[id].knows(:score(score))
   claim is_valid(score, @regions[id].facts()) == is_valid(score, @history)
 
+  @hides_nothing_from(id, score)
   @has_heard_of(id, :disqualify(score))
 
   // This is the only other removal that could strike it out.
@@ -79,7 +81,8 @@ proof fn Cluster.judges_rightly(self, id: Size, score: Score) {
 
 proof fn Cluster.has_heard_of(self, id: Size, removal: Removal) {
   require @has_spread_removals(), id < @regions.size
-  claim @regions[id].knows(:removal(removal)) == @history.has(:removal(removal))
+  claim @regions[id].knows(:removal(removal))
+    == (is_public(:removal(removal), @regions) or @regions[id].has_kept(:removal(removal)))
 }
 
 spec fn start_alike(a: [Score], b: [Score], count: Int) -> Bool {

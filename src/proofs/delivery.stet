@@ -20,7 +20,7 @@ spec fn has_offered_to_all(cluster: Cluster, from: Size) -> Bool {
 }
 
 spec fn only_adds_messages(earlier: Cluster, now: Cluster) -> Bool {
-  identical(now.regions, earlier.regions) and earlier.in_flight.is_prefix_of(now.in_flight)
+  now.has_only_sent_since(earlier) and earlier.in_flight.is_prefix_of(now.in_flight)
 }
 
 spec fn has_reply_on_its_way(cluster: Cluster, sent: Message) -> Bool {
@@ -112,7 +112,7 @@ proof fn dropping_loses_nothing(start: Cluster, earlier: Cluster, now: Cluster) 
 }
 
 proof fn completes_exchange(start: Cluster, posted: Cluster, now: Cluster) {
-  require identical(posted.regions, start.regions), now.continues(posted)
+  require posted.has_only_sent_since(start), now.continues(posted)
   require every from in 0..posted.regions.size { has_offered_to_all(posted, from) }
   require loses_no_offer(posted, now), now.in_flight.is_empty()
   claim now.has_exchanged_since(start)

@@ -1,8 +1,8 @@
 // Why a group of relaying regions that has settled shows the list for all that its members hold.
 //
-// Two regions with nothing for each other know the same removals and each other's lists, so their
-// lists are equal. That spreads along the links to the whole group. Any valid score is held by some
-// member, whose list does right by it, and that's everyone's list.
+// Two regions with nothing for each other know each other's lists, and the same removals apart from
+// kept ones, so their lists are equal. That spreads along the links to the whole group. Any valid
+// score is held by some member, whose list does right by it, and that's everyone's list.
 part of cluster
 
 proof fn Cluster.group_shows(self, truth: [Score], held: [Fact], group: [Size], outages: Outages) {
@@ -22,15 +22,16 @@ proof fn Cluster.group_shows(self, truth: [Score], held: [Fact], group: [Size], 
   }
 }
 
-spec fn agree(a: Region, b: Region) -> Bool {
-  a.top_list() == b.top_list()
-    and every removal: Removal { a.knows(:removal(removal)) == b.knows(:removal(removal)) }
+spec fn Cluster.agree(self, a: Region, b: Region) -> Bool {
+  a.top_list() == b.top_list() and every removal: Removal {
+    @is_kept(removal) or a.knows(:removal(removal)) == b.knows(:removal(removal))
+  }
 }
 
 spec fn Cluster.all_agree(self, group: [Size]) -> Bool {
   every a in group {
     every b in group {
-      a < @regions.size and b < @regions.size and agree(@regions[a], @regions[b])
+      a < @regions.size and b < @regions.size and @agree(@regions[a], @regions[b])
     }
   }
 }
@@ -41,7 +42,11 @@ proof fn Cluster.is_right_for_group(self, id: Size, group: [Size], held: [Fact])
 
   @regions[id].is_right()
   prove every removal: Removal {
-    held.has(:removal(removal)) == @regions[id].knows(:removal(removal))
+    @is_kept(removal) or held.has(:removal(removal)) == @regions[id].knows(:removal(removal))
+  }
+
+  prove every score in @regions[id].top_list() { is_valid(score, held) } by {
+    @hides_nothing_from(id, score)
   }
 
   prove every holder in 0..@regions.size {
@@ -52,20 +57,20 @@ proof fn Cluster.is_right_for_group(self, id: Size, group: [Size], held: [Fact])
     }
   } by {
     @regions[holder].is_right()
-    prove agree(@regions[id], @regions[holder])
+    prove @agree(@regions[id], @regions[holder])
   }
 }
 
 proof fn Cluster.agree_along(self, order: [Size], count: Int, outages: Outages) {
   require @relays, @has_settled_within(outages), outages.grows_by_links(order)
   require 0 <= count <= order.size, every id in order { id < @regions.size }
-  claim every i in 0..count { agree(@regions[order[0]], @regions[order[i]]) }
+  claim every i in 0..count { @agree(@regions[order[0]], @regions[order[i]]) }
 
   if count > 1 {
     last = count - 1
     @agree_along(order, last, outages)
     prove every i in 0..last {
-      if outages.links(order[i], order[last]) { agree(@regions[order[i]], @regions[order[last]]) }
+      if outages.links(order[i], order[last]) { @agree(@regions[order[i]], @regions[order[last]]) }
     } by {
       @neighbors_agree(order[i], order[last])
     }
@@ -78,19 +83,29 @@ proof fn Cluster.neighbors_agree(self, a: Size, b: Size) {
     b < @regions.size,
     @has_nothing_for(a, b),
     @has_nothing_for(b, a)
-  claim agree(@regions[a], @regions[b])
+  claim @agree(@regions[a], @regions[b])
 
   @has_passed_on(a, b)
   @has_passed_on(b, a)
   @regions[a].is_right()
   @regions[b].is_right()
+  prove every score in @regions[a].top_list() { is_valid(score, @regions[b].facts()) } by {
+    @hides_nothing_from(a, score)
+  }
+
+  prove every score in @regions[b].top_list() { is_valid(score, @regions[a].facts()) } by {
+    @hides_nothing_from(b, score)
+  }
+
   lists_are_equal(@regions[a].top_list(), @regions[b].top_list(), @top_size, 0)
 }
 
 proof fn Cluster.has_passed_on(self, from: Size, to: Size) {
   require @relays, from < @regions.size, to < @regions.size, @has_nothing_for(from, to)
   claim every removal: Removal {
-    if @regions[from].knows(:removal(removal)) { @regions[to].knows(:removal(removal)) }
+    if @regions[from].knows(:removal(removal)) and not @is_kept(removal) {
+      @regions[to].knows(:removal(removal))
+    }
   }
 
   claim every score in @regions[from].top_list() { @regions[to].knows(:score(score)) }
