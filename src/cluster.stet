@@ -258,16 +258,31 @@ pub fn Cluster.remove(edit self, region: Size, removal: Removal) {
   claim @regions[region].knows(:removal(removal))
   claim @differs_only_in(region, old self) and @in_flight == old @in_flight
 
+  // A kept disqualification adds nothing to send. Any other removal is due to every peer.
+  spec was = (old @regions)[region]
+  claim if was.should_keep(removal) {
+    @regions[region].sends_the_same_as(was)
+  } else {
+    every peer in 0..@regions.size { not @regions[region].is_done_with(peer) }
+  }
+
   @regions[region].remove(removal)
   @history.push(:removal(removal))
+  prove if was.should_keep(removal) { @regions[region].top_list() == was.top_list() } by {
+    list_stays(was, @regions[region])
+  }
 }
 
 pub fn Cluster.restart(edit self, region: Size) {
   require region < @regions.size
   claim @history == old @history and @regions[region].has_no_receipts()
   claim @differs_only_in(region, old self) and @in_flight == old @in_flight
+  claim every score: Score {
+    @regions[region].holds_back(score) == (old @regions)[region].holds_back(score)
+  }
 
   @regions[region].restart()
+  proof list_stays((old @regions)[region], @regions[region])
 }
 
 // Sends an offer to each peer that needs one, and returns those messages.
@@ -285,6 +300,15 @@ pub fn Cluster.send_offers(edit self, from: Size) -> List<Message> {
     message.from == from
       and message.body is :offer(offer)
       and @regions[from].should_offer(message.to, offer)
+  }
+
+  // A score only comes to count as disclosed by being in a message, if there's any peer to tell.
+  claim every score: Score {
+    if @regions[from].has_disclosed(score) and not (old @regions)[from].has_disclosed(score) {
+      every to in 0..@regions.size {
+        to == from or result.any(message => message.to == to and message.has(:score(score)))
+      }
+    }
   }
 
   claim identical(self, Cluster { ..old self, regions: @regions, in_flight: @in_flight })
@@ -308,8 +332,23 @@ pub fn Cluster.send_offers(edit self, from: Size) -> List<Message> {
     has_removals(@regions[to], @regions[from], @regions[from].confirmed[to].removal_count)
   }
 
+  spec due = offers
+  prove every score: Score {
+    if @regions[from].has_disclosed(score) and not (old @regions)[from].has_disclosed(score) {
+      every to, made in due {
+        to == from or (made is some(offer) and offer.scores.has(score))
+      }
+    }
+  } by {
+    (old self).confirms_only_disclosed(from)
+  }
+
   var sent = List<Message>()
   for to, made in take offers {
+    invariant every peer in 0..to {
+      if due[peer] is some(offer) { sent.has(Message { from, to: peer, body: :offer(offer) }) }
+    }
+
     invariant every message in sent { message.to < to }
     invariant every message in sent { is_truthful(message, @regions) }
 
@@ -514,6 +553,20 @@ pub proof fn Cluster.agrees_once_settled(self) {
     @regions[id].top_list() == reference.top_list(@history, @top_size)
   } by {
     @shows_true_list(reference.top_list(@history, @top_size), id)
+  }
+}
+
+// No message carries a kept disqualification, unless another region has given the same one.
+pub proof fn Cluster.never_carries_kept(self, id: Size, removal: Removal) {
+  require id < @regions.size, @regions[id].has_kept(:removal(removal))
+  require every other, region in @regions {
+    other == id or not region.is_source_of(:removal(removal))
+  }
+
+  claim every packet in @in_flight { not packet.message.has(:removal(removal)) }
+
+  prove every packet in @in_flight { not packet.message.has(:removal(removal)) } by {
+    brings_only_public_facts(packet.message, @regions)
   }
 }
 

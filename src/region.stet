@@ -261,6 +261,20 @@ pub spec fn Region.should_relay(self, peer: Size, parcel: Parcel) -> Bool {
     }
 }
 
+// True if it has the same offers and bulletins to send as it had then.
+pub spec fn Region.sends_the_same_as(self, earlier: Region) -> Bool {
+  every peer: Size {
+    @is_done_with(peer) == earlier.is_done_with(peer)
+      and (every offer: Offer {
+        @should_offer(peer, offer) == earlier.should_offer(peer, offer)
+      })
+      and (every topic: Topic { @owes(peer, topic) == earlier.owes(peer, topic) })
+      and every parcel: Parcel {
+        @should_relay(peer, parcel) == earlier.should_relay(peer, parcel)
+      }
+  }
+}
+
 pub proof fn Region.is_right(self) {
   claim is_top_list(@top_list(), @top_size, @facts())
 

@@ -1,6 +1,7 @@
-// Why a kept disqualification misleads nobody.
+// Why a kept disqualification misleads nobody, and costs nothing.
 //
 // Its score was never disclosed, so the only region that knows the score is the one that keeps it.
+// Nor was it listed, so that region's list stays as it was, and no other score is released.
 part of cluster
 
 spec fn Cluster.is_kept(self, removal: Removal) -> Bool {
@@ -39,5 +40,36 @@ proof fn stays_truthful(earlier: [Region], now: [Region]) {
 
   claim every message: Message {
     if is_truthful(message, earlier) { is_truthful(message, now) }
+  }
+}
+
+// A list doesn't change if no score has become valid, and all of its own still are.
+proof fn list_stays(earlier: Region, now: Region) {
+  require now.top_size == earlier.top_size
+  require every score: Score {
+    if is_valid(score, now.facts()) { is_valid(score, earlier.facts()) }
+  }
+
+  require every score in earlier.top_list() {
+    if is_valid(score, earlier.facts()) { is_valid(score, now.facts()) }
+  }
+
+  claim now.top_list() == earlier.top_list()
+
+  earlier.is_right()
+  now.is_right()
+  lists_are_equal(now.top_list(), earlier.top_list(), now.top_size, 0)
+}
+
+proof fn Cluster.confirms_only_disclosed(self, id: Size) {
+  require id < @regions.size
+
+  spec home = @regions[id]
+  claim every peer, confirmed in home.confirmed {
+    every score: Score {
+      if peer != id and home.has_recorded(score) and confirmed.serials.has(score.serial) {
+        home.has_disclosed(score)
+      }
+    }
   }
 }
