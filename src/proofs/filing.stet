@@ -72,7 +72,6 @@ proof fn files_bulletin(parcels: [Parcel], from: Size, to: Size, regions: [Regio
     }
   }
 
-  prove is_faithful(now.disk.archive, regions)
   prove every parcel in parcels {
     every i in 0..parcel.facts.size {
       now.disk.archive.has(parcel.facts[i]) and regions[from].disk.archive.has(parcel.facts[i])

@@ -57,7 +57,7 @@ proof fn list_stays(earlier: Region, now: Region) {
   claim now.top_list() == earlier.top_list()
 
   earlier.is_right()
-  now.is_right()
+  now.is_right()  // So each list does right by the other's scores.
   lists_are_equal(now.top_list(), earlier.top_list(), now.top_size, 0)
 }
 
