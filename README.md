@@ -4,6 +4,8 @@ Game regions agree on a top list while sending each other only the scores that c
 
 A region keeps every score that it records. It sends each peer its removals, and those of its own scores that are on its own top list, until the peer confirms them. The rest are held back. When a removal lifts one onto the list, it goes out in the next exchange. A restart wipes a region's memory, and it starts again from its simulated disk.
 
+One kind of removal isn't sent. When a region disqualifies a score that it's holding back, it keeps that to itself, since nobody else has seen the score. That means a score that it recorded, has never sent, and doesn't have on its list at that moment. It still sends the removal of a player, and the disqualification of another region's score, of a listed one, or of one that it once sent and that has since dropped off its list. Its disk says which scores it has sent, so a restart makes no difference.
+
 ## Running it
 `stet build` builds the command as tmp/main.
 
@@ -14,19 +16,19 @@ A region keeps every score that it records. It sends each peer its removals, and
 `simulate` plays a random season, with removals, outages and a faulty network, until exchanges settle. `simulate --help` lists its options. The second command above prints:
 
     #  region 1      region 2      region 3      region 4      region 5      all valid scores
-    1  p3985 98,264  p3985 98,264  p3985 98,264  p3985 98,264  p3985 98,264  p3985 98,264
+    1  p2996 98,248  p2996 98,248  p2996 98,248  p2996 98,248  p2996 98,248  p2996 98,248
     2  p6997 97,925  p6997 97,925  p6997 97,925  p6997 97,925  p6997 97,925  p6997 97,925
-    3  p5983 97,905  p5983 97,905  p5983 97,905  p5983 97,905  p5983 97,905  p5983 97,905
-    Settled after 110 rounds. Every list equals the one from all valid scores.
+    3  p998 97,871   p998 97,871   p998 97,871   p998 97,871   p998 97,871   p998 97,871
+    Settled after 118 rounds. Every list equals the one from all valid scores.
 
     traffic     sent  copying everything     saved
-    scores       903             400,000     99.7%
-    removals   1,737                 120  -1347.5%
-    bytes     83,159           4,710,588     98.2%
-    Scores: 100,000 recorded, 54 shared, 7 of those released after being held back.
-    Messages: 1,409 sent, 776 lost. Restarts: 20.
+    scores       839             400,000     99.7%
+    removals   1,578                 120  -1215.0%
+    bytes     78,342           4,710,588     98.3%
+    Scores: 100,000 recorded, 53 shared, 8 of those released after being held back.
+    Messages: 1,384 sent, 763 lost. Restarts: 20.
 
-"Sent" includes every resend and receipt. "Copying everything" is a perfect network that carries each score and removal to each other region once. So the saving is negative for removals, which always go everywhere, and for a run with only a few scores. A message is "lost" if it never arrives, whether by chance or through an outage.
+"Sent" includes every resend and receipt. "Copying everything" is a perfect network that carries each score and removal to each other region once, even a disqualification that's kept. So the saving can be negative for removals, since all the others go everywhere, and for a run with only a few scores. A message is "lost" if it never arrives, whether by chance or through an outage.
 
 `play` runs a scenario from a file, or from standard input with `-`, and ends with the same report. A scenario begins with `regions` and `top`, and a word that begins with # starts a comment.
 
@@ -77,15 +79,15 @@ A region isn't told what's down, so it asks. It sends each peer a *bulletin*, wh
 
 | Season | `--relay` | Scores | Removals | Messages | Bytes | Bytes saved |
 |-|-|-:|-:|-:|-:|-:|
-| 8 regions | no | 91,229 | 401,639 | 90,509 | 12,821,684 | 86.9% |
-| | yes | 140,342 | 451,639 | 190,457 | 26,666,186 | 72.9% |
+| 8 regions | no | 91,187 | 381,688 | 90,195 | 12,328,540 | 87.4% |
+| | yes | 140,148 | 453,640 | 190,439 | 26,667,039 | 72.9% |
 | 100 regions | no | 101,680 | 5,937 | 52,359 | 2,654,336 | 97.8% |
 | | yes | 177,502 | 42,680 | 1,085,471 | 45,437,077 | 62.5% |
 
     tmp/main simulate --top 100 --regions 8 --scores 1000000 --players 200000 --disqualify 5000 --remove 2000 --restarts 50 --rounds 1000
     tmp/main simulate --regions 100
 
-That's 2.1 times the bytes with 8 regions, and 17 times with 100. Every pair of regions compares notes, so the cost grows with the square of their number, and with the length of the list. With `--regions 300`, or `--regions 100 --top 100`, relaying sends more bytes than copying everything. `--regions 600` takes about 40 seconds and 1.3 GB to simulate.
+That's 2.2 times the bytes with 8 regions, and 17 times with 100. Every pair of regions compares notes, so the cost grows with the square of their number, and with the length of the list. With `--regions 300`, or `--regions 100 --top 100`, relaying sends more bytes than copying everything. `--regions 600` takes about 40 seconds and 1.3 GB to simulate.
 
 ## What's proved
 Unless they say otherwise, these hold with or without relaying, for any number of regions, any list size, and any order of scores, removals, restarts and lost, late or repeated messages. They assume that disks survive and that messages aren't altered, and they don't rule out a crash, as from running out of memory.
@@ -97,9 +99,15 @@ Unless they say otherwise, these hold with or without relaying, for any number o
 - A region never lists a score that it knows is disqualified, or a player that it knows is removed.
 
 **What's sent**
-- An offer holds exactly the sender's own listed scores and removals that the peer hasn't confirmed. So a held-back or confirmed score isn't sent, except to name it in a disqualification.
-- A delivered offer teaches its receiver all that it holds, and gets a receipt. A delivered receipt is remembered until that region restarts, after which it offers its listed scores and its removals again.
+- An offer holds exactly the sender's own listed scores and removals that the peer hasn't confirmed, apart from kept disqualifications. So a held-back or confirmed score isn't sent, except to name it in a disqualification.
+- A delivered offer teaches its receiver all that it holds, and gets a receipt. A delivered receipt is remembered until that region restarts, after which it offers its listed scores and the removals that it didn't keep again.
 - Once no region has anything left to send and the last message is gone, a round sends nothing.
+
+**Kept disqualifications**
+- A region keeps a disqualification exactly when it's holding that score back. Every other removal is due to every peer.
+- A kept one leaves every region with just the offers and bulletins that it had to send before, so it can't unsettle anything. No message ever carries it, unless another region disqualifies the same score.
+- No other region has the score, so none can list it.
+- A restart doesn't change which scores are held back. If a region has any peers, it only counts a score as sent once it has put it in an offer, or named it in a disqualification that it doesn't keep.
 
 **Relaying**
 - Once exchanges settle, every member of a group shows the list computed from all that the group's members hold. If the group holds every region, that's the list from all valid scores, even with links cut.
@@ -127,6 +135,7 @@ src/rules.stet defines a right list. The claims are beside the code, mostly in s
 - That `settle` finishes with relaying. With no faults and nothing down it takes at most three rounds.
 - That relaying sends no more scores or removals when nothing goes wrong, and at most two and a half times the bytes on the season of 8 regions.
 - Which of its three forms the line under the lists takes, beyond the above, and the order of the groups in it.
+- That a whole run's count of messages and bytes is the same with its kept disqualifications as without them, if those scores would never have been released.
 - That loss, delay and repeats happen about as often as they're asked to.
 - Splitting a scenario into words, its error messages, and that its other instructions, such as `stop` and `cut`, act on what they name.
 - Which of a player's equal scores `disqualify` picks, and which region a `disqualify` or a `remove` starts from.
