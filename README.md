@@ -93,32 +93,35 @@ That's 2.2 times the bytes with 8 regions, and 17 times with 100. Every pair of 
 Unless they say otherwise, these hold with or without relaying, for any number of regions, any list size, and any order of scores, removals, restarts and lost, late or repeated messages. They assume that disks survive and that messages aren't altered, and they don't rule out a crash, as from running out of memory.
 
 **The lists**
-- Once no region has anything left to send, every region's list equals the one computed from all valid scores.
+- Once no region has anything left to send, every region's list equals the one computed from all valid scores. News that a stopped region or a cut link is holding up counts as left to send.
 - Even before that, a region's list is right for what that region knows: each player's best valid score, no player twice, and ties broken by one fixed order.
 - No region forgets a score or a removal, even in a restart.
 - A region never lists a score that it knows is disqualified, or a player that it knows is removed.
 
 **What's sent**
-- An offer holds exactly the sender's own listed scores and removals that the peer hasn't confirmed, apart from kept disqualifications. So a held-back or confirmed score isn't sent, except to name it in a disqualification.
-- A delivered offer teaches its receiver all that it holds, and gets a receipt. A delivered receipt is remembered until that region restarts, after which it offers its listed scores and the removals that it didn't keep again.
+- A region sends a peer its own news in an *offer*. That holds just what the peer hasn't confirmed of the region's own listed scores and its own removals, apart from kept disqualifications. So a held-back score isn't sent, unless another region names it in a disqualification.
+- A peer that gets an offer learns everything in it, and confirms it with a receipt.
+- A region remembers the receipts that reach it until it restarts. Then it makes its offers as if nothing had been confirmed.
 - Once no region has anything left to send and the last message is gone, a round sends nothing.
 
 **Kept disqualifications**
-- A region keeps a disqualification exactly when it's holding that score back. Every other removal is due to every peer.
-- A kept one leaves every region with just the offers and bulletins that it had to send before, so it can't unsettle anything. No message ever carries it, unless another region disqualifies the same score.
+- A region keeps a disqualification to itself exactly when it's holding that score back. It offers every other removal to every peer.
+- A kept disqualification gives no region anything new to send, so it can't unsettle anything. No message ever carries it, unless another region disqualifies the same score.
 - No other region has the score, so none can list it.
-- A restart doesn't change which scores are held back. If a region has any peers, it only counts a score as sent once it has put it in an offer, or named it in a disqualification that it doesn't keep.
+- A restart doesn't change which scores are held back.
+- A region with peers only counts a score as sent once it has offered it, or has disqualified it while it was listed.
 
 **Relaying**
 - Once exchanges settle, every member of a group shows the list computed from all that the group's members hold. If the group holds every region, that's the list from all valid scores, even with links cut.
-- Once exchanges have settled and no message is left on a working link, nothing more arrives anywhere until there's a score, a removal, a restart or a mended link.
+- Once exchanges have settled and the last message is gone, nothing more arrives anywhere until there's a score, a removal, a restart or a mended link.
 - A bulletin has no score that's off its sender's list. It leaves out what the peer has answered that it holds, unless the sender has restarted since.
-- A delivered bulletin teaches its receiver all that it holds, and a relayed score or removal is exactly the one that its source has.
-- `settle` doesn't stop, and groups aren't reported, while there's anything left to send over a working link. Working links join each reported group, and none leads out of it.
+- A peer that gets a bulletin learns all the news in it, and a relayed score or removal is exactly the one that its source has.
+- `settle` doesn't stop, and groups aren't reported, while two running regions have anything left to send over an uncut link. Neither waits for a stopped region's delayed message, which can still change a settled group's list.
+- The members of a reported group are running and can reach each other, directly or through other members. They can reach no other running region.
 
 **Settling**, counted from the last score, removal or restart
-- Without relaying, and with every region running, exchanges have settled after two rounds in which no message is lost or left in flight. Those needn't be in a row, since no lost, late or repeated message undoes any progress. With relaying, the lists are right by then too, but there may be bulletins left to send.
-- With no faults and nothing down, every round is like that, so without relaying `settle` takes at most two. Every round comes to an end, whatever the faults.
+- Without relaying, exchanges have settled after two *clean* rounds, in which every region is running and no message is lost or left in flight. Those needn't be in a row, since no lost, late or repeated message undoes any progress. With relaying, the lists are right by then too, but there may be bulletins left to send.
+- With no faults and nothing down, every round is clean, so without relaying `settle` takes at most two. Every round comes to an end, whatever the faults.
 - If `simulate` finishes, its season has settled.
 
 **The simulated network**
@@ -126,7 +129,7 @@ Unless they say otherwise, these hold with or without relaying, for any number o
 - No message crosses a link while it's cut, in either direction, though relayed news can go round it. A message that's delayed until the link is mended can still arrive.
 - A message is counted as lost exactly when it has left the network without ever arriving.
 - The list called "all valid scores" is the right one for every score and removal that the simulation was given, and for no others.
-- In a scenario, those are one for each `score`, `disqualify` and `remove` line, with that line's player and points. This starts from lines that are already split into words, and stops at the lists that the report is made from.
+- A scenario gives the simulation one score or removal for each `score`, `disqualify` and `remove` line, with that line's player and points. Splitting the lines into words and printing the lists are only tested.
 
 src/rules.stet defines a right list. The claims are beside the code, mostly in src/region.stet, src/cluster.stet and src/simulation.stet, and the longer arguments are in src/proofs/.
 
@@ -139,7 +142,7 @@ src/rules.stet defines a right list. The claims are beside the code, mostly in s
 - That loss, delay and repeats happen about as often as they're asked to.
 - Splitting a scenario into words, its error messages, and that its other instructions, such as `stop` and `cut`, act on what they name.
 - Which of a player's equal scores `disqualify` picks, and which region a `disqualify` or a `remove` starts from.
-- That the list size is the one that was asked for, and that a random season has as many scores, removals and restarts as were asked for.
+- That the list size is the one that was asked for, that `--relay` turns relaying on, and that a random season has as many scores, removals and restarts as were asked for.
 - The other traffic figures, the printed report and the exit codes. Random scenarios compare the printed lists with a separate, plain model.
 
 Each report also checks, as it runs, that the lists equal the one computed from all valid scores whenever it says so.
