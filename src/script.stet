@@ -31,20 +31,38 @@ spec fn Stage.history(self) -> [Fact] { @simulation.cluster.history }
 
 spec fn Line.gives_a_fact(self) -> Bool { @words is ["score" | "disqualify" | "remove", ..] }
 
-// True if the fact is the one that the line describes.
-spec fn Stage.means(self, line: Line, fact: Fact) -> Bool {
+// True if the fact is the one that the line describes, coming after these earlier ones.
+spec fn Stage.means(self, line: Line, fact: Fact, earlier: [Fact]) -> Bool {
   match (line.words, fact) {
     (["score", region, player, points], :score(score)) => @is_named(score.player, player)
       and parsed_int(points) == score.points
       and @regions.keys().get(score.region) == region
       and score.time == line.number
-    (["disqualify", _, player, points], :removal(:disqualify(score))) => @is_named(
-      score.player, player,
-    )
-      and parsed_int(points) == score.points
-      and @history().has(:score(score))
+    (["disqualify", region, player, points], :removal(:disqualify(score))) => parsed_int(points)
+        == score.points
+      and @is_named(score.player, player)
+      and @regions.position(region) is some(id)
+      and is_first_to_go(score, id, earlier)
     (["remove", _, player], :removal(:remove_player(removed))) => @is_named(removed, player)
     else => false
+  }
+}
+
+spec fn is_standing(score: Score, facts: [Fact]) -> Bool {
+  facts.has(:score(score)) and not facts.has(:removal(:disqualify(score)))
+}
+
+// Of a player's equal scores, a region disqualifies its own before any other's, and otherwise the
+// older one.
+spec fn is_first_to_go(score: Score, region: Size, facts: [Fact]) -> Bool {
+  is_standing(score, facts) and every other: Score {
+    if is_standing(other, facts) and (other.player, other.points) == (score.player, score.points) {
+      if (score.region == region) == (other.region == region) {
+        score.time <= other.time
+      } else {
+        score.region == region
+      }
+    }
   }
 }
 
@@ -55,7 +73,8 @@ spec fn Stage.is_named(self, player: Player, name: Str) -> Bool {
 // The history has one fact for each line that gives one, in the same order, and no others.
 spec fn Stage.has_played(self, instructions: [Line]) -> Bool {
   given = instructions.filter(line => line.gives_a_fact())
-  given.size == @history().size and every i, line in given { @means(line, @history()[i]) }
+  given.size == @history().size
+    and every i, line in given { @means(line, @history()[i], @history()[..i]) }
 }
 
 // Returns what the scenario shows, followed by the final lists and, unless it's brief, the traffic.
@@ -125,7 +144,7 @@ fn Stage.perform(edit self, line: Line) {
   claim if succeeds and line.gives_a_fact() {
     @history().last() is some(fact)
       and @history() == (old self).history() + [fact]
-      and @means(line, fact)
+      and @means(line, fact, (old self).history())
   }
 
   claim if not line.gives_a_fact() { @history() == (old self).history() }

@@ -89,7 +89,7 @@ type Step =
 // A scenario's text, and what README.md says that it means. It shares no code with the program.
 data Model {
   lines: List<Text>,
-  scores: List<(Name, Int)> = [],  // Those that aren't disqualified, oldest first.
+  scores: List<(Place, Name, Int)> = [],  // Those that aren't disqualified, oldest first.
   removed: Set<Name> = Set(),
   stopped: Set<Place> = Set(),
 }
@@ -103,12 +103,13 @@ fn Model.take_step(edit self, step: Step) {
   match step {
     :score(place, name, points) => {
       @lines.push("score {place.name} {name.name} {points}")
-      @scores.push((name, points))
+      @scores.push((place, name, points))
     }
     :disqualify(place, pick) => if not @scores.is_empty() {
-      (name, points) = @scores[pick % @scores.size]
+      (_, name, points) = @scores[pick % @scores.size]
       @lines.push("disqualify {place.name} {name.name} {points}")
-      @scores.remove(@scores.find((name, points)) else panic("it was just picked"))
+      anywhere = @scores.find_where(score => (score.1, score.2) == (name, points))
+      @scores.remove(@scores.find((place, name, points)) else anywhere else panic("it was picked"))
     }
     :remove(place, name) => {
       @lines.push("remove {place.name} {name.name}")
@@ -132,7 +133,7 @@ fn Model.take_step(edit self, step: Step) {
 // The rows of a report in which the three regions and "all valid scores" agree.
 fn Model.rows(self, size: Int) -> List<Text> {
   var rows = List<Text>(), passed = copy @removed
-  for (name, points) in @scores.sorted_by(((_, points)) => -points) {
+  for (_, name, points) in @scores.sorted_by(((_, _, points)) => -points) {
     if rows.size < size and passed.add(name) {
       rows.push("{rows.size + 1}" + " {name.name} {points}".repeat(4))
     }
@@ -165,4 +166,26 @@ test "once everything is mended, a scenario prints the lists that a plain model 
   expect printed[..2 + rows.size] == ["At the end:", "# a b c all valid scores"] + rows
   expect printed[2 + rows.size].starts_with("Settled after")
   expect output.contains("Scores: {model.lines.count(line => line.starts_with("score "))} recorded")
+}
+
+// Every score ties, and each has another player's score after it, so the list shows which of ann's
+// is her oldest.
+test "whichever regions record and disqualify equal scores, the right ones go" (
+  homes: List<Place>,
+  judges: List<Place>,
+) {
+  var lines: List<Text> = ["regions a b c", "top {homes.size + 1}"], left = List<(Place, Int)>()
+  for game, home in homes {
+    lines.push("score {home.name} ann 5\nscore a p{game} 5")
+    left.push((home, game))
+  }
+
+  for judge in judges.first_items(max(homes.size - 1, 0)) {
+    lines.push("disqualify {judge.name} ann 5")
+    left.remove(left.find_where(((home, _)) => home == judge) else 0)
+  }
+
+  (_, oldest) = left.first() else return
+  rows = play(lines.join("\n") + "\nsettle", seed: 1).lines()[2..]
+  expect rows[oldest].words().list()[1..].join(" ") == List.filled(4, "ann 5").join(" ")
 }
