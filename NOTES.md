@@ -18,6 +18,7 @@
 12. In a run with no faults, stops, restarts or cuts, relaying adds nothing to the scores and removals that are sent.
 13. A region keeps a disqualification to itself exactly when it's holding that score back: it recorded the score, has never sent it, and doesn't have it on its list. A restart changes none of that.
 14. A kept disqualification costs no messages and no bytes, and isn't something left to send.
+15. A scenario's `disqualify` never picks another region's score while the named region has a matching one left.
 
 ## Other rules
 - Removing a player is a permanent ban. It covers all of that player's scores in every region, even those recorded later.

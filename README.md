@@ -37,7 +37,7 @@ One kind of removal isn't sent. When a region disqualifies a score that it's hol
 | `regions NAME...` | Names the regions, up to 1,000. |
 | `top N` | Says how many places a list has. |
 | `score REGION PLAYER POINTS` | Records a score. A tie goes to the earlier line. |
-| `disqualify REGION PLAYER POINTS` | That region disqualifies the player's oldest such score that isn't disqualified yet, wherever it was recorded. |
+| `disqualify REGION PLAYER POINTS` | That region disqualifies the oldest such score that it recorded itself or, if there's none, the oldest from any region. It skips those that an earlier line disqualified, even if it hasn't heard. |
 | `remove REGION PLAYER` | That region removes the player for good. |
 | `stop REGION`, `restart REGION` | Takes a region down, or starts it from its disk. |
 | `cut A B`, `mend A B` | Breaks or restores the link between two regions. |
@@ -130,6 +130,7 @@ Unless they say otherwise, these hold with or without relaying, for any number o
 - A message is counted as lost exactly when it has left the network without ever arriving.
 - The list called "all valid scores" is the right one for every score and removal that the simulation was given, and for no others.
 - A scenario gives the simulation one score or removal for each `score`, `disqualify` and `remove` line, with that line's player and points. Splitting the lines into words and printing the lists are only tested.
+- A `disqualify` line never picks a score that an earlier line disqualified, or another region's while the named region has a matching one left. Apart from that, it picks the oldest.
 
 src/rules.stet defines a right list. The claims are beside the code, mostly in src/region.stet, src/cluster.stet and src/simulation.stet, and the longer arguments are in src/proofs/.
 
@@ -141,7 +142,7 @@ src/rules.stet defines a right list. The claims are beside the code, mostly in s
 - That a whole run's count of messages and bytes is the same with its kept disqualifications as without them, if those scores would never have been released.
 - That loss, delay and repeats happen about as often as they're asked to.
 - Splitting a scenario into words, its error messages, and that its other instructions, such as `stop` and `cut`, act on what they name.
-- Which of a player's equal scores `disqualify` picks, and which region a `disqualify` or a `remove` starts from.
+- Which region a `disqualify` or a `remove` starts from, and that a `disqualify` is only refused if no matching score is left.
 - That the list size is the one that was asked for, that `--relay` turns relaying on, and that a random season has as many scores, removals and restarts as were asked for.
 - The other traffic figures, the printed report and the exit codes. Random scenarios compare the printed lists with a separate, plain model.
 

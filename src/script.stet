@@ -1,4 +1,5 @@
 // Plays a written scenario, which has one instruction on each line. README.md lists them.
+import ./ranking { Ranking }
 import ./report
 import ./scores { Fact, Player, Score, TopSize }
 import ./simulation { Percent, RegionCount, Simulation }
@@ -12,20 +13,30 @@ type Stage {
   simulation: Simulation,
   regions: Set<Text>,  // A name's position is its id, here and for players.
   players: Set<Text> = Set(),
-  // The scores that haven't been disqualified, by player and points, oldest first.
-  standing: Map<(Player, Int), Deque<Score>> = Map(),
+  // The scores that no line has disqualified, by region, player and points. Those tie, so the best
+  // of them is the oldest.
+  standing: Map<(Size, Player, Int), Ranking> = Map(),
   brief: Bool,
   shown: List<Text> = [],
 }
-  claim every (player, points), scores in @standing {
-    every score in scores {
-      (score.player, score.points) == (player, points) and @history().has(:score(score))
+  claim every score: Score {
+    is_standing(score, @history())
+      == (@standing.get(key_of(score)) is some(scores) and scores.has(score))
+  }
+  claim every key, scores in @standing {
+    every score: Score {
+      if scores.has(score) { key_of(score) == key }
     }
+  }
+  claim every score: Score {
+    if @history().has(:removal(:disqualify(score))) { @history().has(:score(score)) }
   }
   // A name keeps its id.
   claim every method {
     identical(@regions, old @regions) and (old @players.keys()).is_prefix_of(@players.keys())
   }
+
+fn key_of(score: Score) -> (Size, Player, Int) { (score.region, score.player, score.points) }
 
 spec fn Stage.history(self) -> [Fact] { @simulation.cluster.history }
 
@@ -172,14 +183,66 @@ fn Stage.perform(edit self, line: Line) {
 
 fn Stage.record(edit self, region: Size, player: Player, points: Int, time: Int) {
   score = @simulation.record(region, player, points, time)
-  @standing.get_or_insert((player, points), Deque()).push_back(score)
+  @standing.get_or_insert(key_of(score), Ranking.new()).add(score)
 }
 
 fn Stage.disqualify(edit self, region: Size, name: Str, points: Int) {
+  claim if succeeds {
+    @history().last() is some(:removal(:disqualify(score)))
+      and @history() == (old self).history() + [Fact.removal(:disqualify(score))]
+      and @is_named(score.player, name)
+      and score.points == points
+      and is_first_to_go(score, region, (old self).history())
+  }
+
   player = @player(name)
-  score = @standing.get_or_insert((player, points), Deque()).pop_front()
+  score = @oldest_in(region, player, points)
+    else @oldest_anywhere(player, points)
     else fail Mistake { message: "{name} has no score of {points} left to disqualify" }
+  @standing[key_of(score)].remove(score)
   @simulation.remove(region, :disqualify(score))
+}
+
+spec fn Stage.could_void(self, score: Score, player: Player, points: Int) -> Bool {
+  (score.player, score.points) == (player, points) and is_standing(score, @history())
+}
+
+fn Stage.oldest_in(self, region: Size, player: Player, points: Int) -> Score? {
+  claim if result is some(oldest) {
+    @could_void(oldest, player, points) and oldest.region == region
+  }
+
+  claim every score: Score {
+    if @could_void(score, player, points) and score.region == region {
+      result is some(oldest) and oldest.time <= score.time
+    }
+  }
+
+  scores = try @standing.get((region, player, points))
+  scores.best()
+}
+
+fn Stage.oldest_anywhere(self, player: Player, points: Int) -> Score? {
+  claim if result is some(oldest) { @could_void(oldest, player, points) }
+  claim every score: Score {
+    if @could_void(score, player, points) { result is some(oldest) and oldest.time <= score.time }
+  }
+
+  var oldest: Score? = none
+  for region in 0..@simulation.cluster.regions.size {
+    invariant if oldest is some(found) { @could_void(found, player, points) }
+    invariant every score: Score {
+      if @could_void(score, player, points) and score.region < region {
+        oldest is some(found) and found.time <= score.time
+      }
+    }
+
+    score = @oldest_in(region, player, points) else continue
+    if oldest is some(other) and other.time <= score.time { continue }
+    oldest = score
+  }
+
+  oldest
 }
 
 fn Stage.show(edit self, title: Str) {

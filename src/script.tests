@@ -10,9 +10,10 @@ test "a tie goes to the earlier line" {
     == ["1 zed 5 zed 5 zed 5", "2 ann 5 ann 5 ann 5"]
 }
 
-test "of a player's equal scores, the oldest is disqualified" {
-  played = ["score a ann 5", "score a bob 5", "score b ann 5", "disqualify b ann 5", "settle"]
-  expect final_lists(played) == ["1 bob 5 bob 5 bob 5", "2 ann 5 ann 5 ann 5"]
+test "of a player's equal scores, the region's own is disqualified, or else the oldest" {
+  (home, first, second) = each(("a", "bob", "ann"), ("b", "ann", "bob"))
+  played = ["score a ann 5", "score a bob 5", "score {home} ann 5", "disqualify b ann 5", "settle"]
+  expect final_lists(played) == ["1" + " {first} 5".repeat(3), "2" + " {second} 5".repeat(3)]
 }
 
 test "a player can be removed before playing" {
