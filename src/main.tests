@@ -609,3 +609,30 @@ test "a score isn't disqualified twice, even by a region that hasn't heard" with
     """
   expect_played("play --brief -", input, output)
 }
+
+test "a seed picks the same scores from a list that's long, and never full" with scenarios {
+  output = """
+     #  region 1      region 2      all valid scores
+     1  p979 96,759   p979 96,759   p979 96,759
+     2  p824 67,055   p824 67,055   p824 67,055
+     3  p750 54,105   p750 54,105   p750 54,105
+     4  p707 46,066   p707 46,066   p707 46,066
+     5  p929 22,740   p929 22,740   p929 22,740
+     6  p859 19,896   p859 19,896   p859 19,896
+     7  p528 15,577   p528 15,577   p528 15,577
+     8  p946 15,364   p946 15,364   p946 15,364
+     9  p1379 14,053  p1379 14,053  p1379 14,053
+    10  p982 11,187   p982 11,187   p982 11,187
+    11  p1438 6,879   p1438 6,879   p1438 6,879
+    12  p353 4,631    p353 4,631    p353 4,631
+    13  p280 2,653    p280 2,653    p280 2,653
+    14  p1116 1,650   p1116 1,650   p1116 1,650
+    Settled. Every list equals the one from all valid scores.
+
+    """
+  expect_played(
+    "simulate --brief --regions 2 --top 2000 --players 1500 --scores 3000 --disqualify 3780 --remove 120 --rounds 1 --restarts 0",
+    "",
+    output,
+  )
+}
