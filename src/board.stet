@@ -55,6 +55,21 @@ pub fn Board.top(self, size: TopSize) -> List<Score> {
   @bests.top(size)
 }
 
+pub fn Board.listed_count(self, size: TopSize) -> Size {
+  claim result == @top_list(size).size
+
+  proof @bests.lists_its_scores_in_order()
+  min(@bests.size, size)
+}
+
+// The first place is 0.
+pub fn Board.listed_at(self, place: Size, size: TopSize) -> Score {
+  require place < @listed_count(size)
+  claim result == @top_list(size)[place]
+
+  @bests.at(place) else panic("every place on the list has a score")
+}
+
 pub fn Board.lists(self, score: Score, size: TopSize) -> Bool {
   claim result == @top_list(size).has(score)
 

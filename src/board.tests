@@ -49,6 +49,9 @@ test "a board agrees with the reference after every fact" (steps: List<Step>, si
 
     board.learn(fact)
     facts.push(fact)
-    expect board.top(size + 1) == reference.top_list(facts, size + 1)
+    expected = reference.top_list(facts, size + 1)
+    expect board.top(size + 1) == expected
+    expect List.filled_by(board.listed_count(size + 1), place => board.listed_at(place, size + 1))
+      == expected
   }
 }

@@ -309,6 +309,19 @@ pub fn Region.top(self) -> List<Score> {
   @board.top(@top_size)
 }
 
+pub fn Region.listed_count(self) -> Size {
+  claim result == @top_list().size
+
+  @board.listed_count(@top_size)
+}
+
+pub fn Region.listed_at(self, place: Size) -> Score {
+  require place < @listed_count()
+  claim result == @top_list()[place]
+
+  @board.listed_at(place, @top_size)
+}
+
 pub fn Region.record(edit self, player: Player, points: Int, time: Int) -> Score {
   claim (result.player, result.points, result.time) == (player, points, time)
   claim @facts() == (old self).facts() + [Fact.score(result)]

@@ -106,8 +106,9 @@ fn Season.play_game(edit self, round: Int) {
 // Moderators mostly look at their region's list. Otherwise they pick the latest score from
 // anywhere, which their region has probably never seen.
 fn Season.suspect_score(edit self, region: Size) -> Score {
-  top = @simulation.cluster.regions[region].top()
-  if @rng.chance(0.75) and @rng.choice(top) is some(score) { return score }
+  home = @simulation.cluster.regions[region]
+  listed = home.listed_count()
+  if @rng.chance(0.75) and listed > 0 { return home.listed_at(@rng.below(listed)) }
   @latest else panic("a plan with removals has a score in its first round")
 }
 
