@@ -227,3 +227,34 @@ test "once each region has disqualified all its own scores, no region shows any"
   simulation.settle()
   expect simulation.tops().all(top => top.is_empty())
 }
+
+// These make it common for a score to leave a list and come back between two rounds.
+type Turn = step(Step) | game(player: Few, points: u8) | strike_listed(place: Few)
+
+fn Simulation.take_turn(edit self, turn: Turn) {
+  match turn {
+    :step(step) => @take_step(step)
+    :game(player, points) => if @is_running(0) { _ = @record(0, Player(player), points, time: 0) }
+    :strike_listed(place) => if @is_running(0) and @tops()[0].get(place) is some(score) {
+      @remove(0, :disqualify(score))
+    }
+  }
+}
+
+test "a shared score counts as released exactly if it was ever seen to be held back" (
+  turns: List<Turn>,
+  size: Few,
+  seed: Int,
+) {
+  var simulation = Simulation(3, top_size: size + 1, seed: seed, relays: each(false, true))
+  var held_back = Set<Score>()
+  for turn in turns + [:step(:round(Faults {}))] {
+    simulation.take_turn(turn)
+    for region in simulation.cluster.regions {
+      unsent = region.disk.scores.filter(score => not simulation.traffic.shared.has(score))
+      held_back.extend(unsent.filter(score => not region.top().has(score)))
+    }
+
+    expect simulation.traffic.released == simulation.traffic.shared.intersection(held_back).size
+  }
+}
