@@ -28,6 +28,7 @@
 - A removal that's given twice counts as two. If a region sent the first, it sends the second too. A random season may pick the same score or player more than once.
 - A disqualification that isn't kept goes to every region and spells out its score, even one that another region is holding back. Rule 5 is about scores that are sent to be listed.
 - A score counts as sent once it's in a message, even one that's lost to a cut link or a stopped peer. One that was on the list only between two exchanges hasn't been sent.
+- A shared score counts as released, once, if its region was holding it back, as in rule 13, at any moment before it was first sent. No round need have run meanwhile.
 - Receipts aren't saved. After a restart, a region offers every peer its listed scores and its removals again, apart from the disqualifications that it kept.
 - A message that's already in flight can arrive after its sender has stopped. It's lost if its receiver is stopped, or its link is cut, when it would arrive.
 - A region's disk only grows. It keeps removed scores too, though they never count again, and a restart reads all of it.

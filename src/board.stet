@@ -76,6 +76,22 @@ pub fn Board.lists(self, score: Score, size: TopSize) -> Bool {
   @bests.has_in_top(score, size)
 }
 
+// The only scores that one removal against this player could lift onto the list: the first that
+// there's no room for, and the player's second best.
+pub fn Board.next_in_line(self, player: Player, size: TopSize) -> List<Score> {
+  claim every score: Score { result.has(score) == @is_next_in_line(score, player, size) }
+
+  var next = List<Score>()
+  if @bests.at(size) is some(score) { next.push(score) }
+  if @by_player.get(player) is some(scores) and scores.at(1) is some(score) { next.push(score) }
+  next
+}
+
+pub spec fn Board.is_next_in_line(self, score: Score, player: Player, size: TopSize) -> Bool {
+  @bests.in_order().get(size) == score
+    or (@by_player.get(player) is some(scores) and scores.in_order().get(1) == score)
+}
+
 pub spec fn Board.top_list(self, size: TopSize) -> [Score] { @bests.in_order().first_items(size) }
 
 // A board's list is the right one for the facts that it has learned.

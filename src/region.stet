@@ -369,6 +369,13 @@ pub fn Region.remove(edit self, removal: Removal) {
   @board.learn(:removal(removal))
 }
 
+// The scores that it's holding back, and that this removal might lift onto its list.
+pub fn Region.could_release(self, removal: Removal) -> List<Score> {
+  claim every score in result { @holds_back(score) }
+
+  @board.next_in_line(removal.player(), @top_size).filter(score => @is_held_back(score))
+}
+
 fn Region.is_held_back(self, score: Score) -> Bool {
   claim result == @holds_back(score)
 

@@ -15,6 +15,13 @@ pub data Score {
 // Both kinds are permanent, and also cover a score that arrives after them.
 pub type Removal = disqualify(Score) | remove_player(Player)
 
+pub fn Removal.player(self) -> Player {
+  match self {
+    :disqualify(score) => score.player
+    :remove_player(player) => player
+  }
+}
+
 // Something that happened in one region. A leaderboard depends on which facts there are, and not on
 // their order or on how often each one is repeated.
 pub type Fact = score(Score) | removal(Removal)

@@ -158,6 +158,7 @@ pub fn Simulation.remove(edit self, region: Size, removal: Removal) {
   claim @cluster.history == old @cluster.history + [Fact.removal(removal)]
   claim @cluster.regions[region].knows(:removal(removal))
 
+  @traffic.note_held_back(@cluster.regions[region].could_release(removal))
   @cluster.remove(region, removal)
 }
 

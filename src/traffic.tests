@@ -2,7 +2,7 @@ import ./samples { ann, bob, cy, score_of }
 import ./scores { Player }
 import ./simulation { Simulation }
 
-test "only a score that was passed over counts as released" {
+test "only a score that was held back counts as released" {
   var simulation = Simulation(3, top_size: 1, seed: 1)
   cheat = simulation.record(0, ann, 99, time: 0)
   hidden = simulation.record(0, bob, 20, time: 1)
