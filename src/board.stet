@@ -1,7 +1,9 @@
 // The leaderboard that follows from the facts that one region has learned.
 import ./ranking { Ranking }
-import ./rules { accounts_for, beats, is_top_list, is_valid }
+import ./rules { accounts_for, beats, is_in_order, is_top_list, is_valid }
 import ./scores { Fact, Player, Removal, Score, TopSize }
+
+part proofs/lifting
 
 pub type Board {
   // Every valid score is kept, since each of those above it could be disqualified.

@@ -244,7 +244,7 @@ pub fn Cluster.record(edit self, region: Size, player: Player, points: Int, time
   require region < @regions.size
   claim result.player == player and result.points == points and result.time == time
   claim result.region == region and @regions[region].knows(:score(result))
-  claim @history == old @history + [Fact.score(result)]
+  claim @history == old @history + [Fact.score(result)] and not (old @history).has(:score(result))
   claim @differs_only_in(region, old self) and @in_flight == old @in_flight
 
   score = @regions[region].record(player, points, time)
@@ -255,7 +255,7 @@ pub fn Cluster.record(edit self, region: Size, player: Player, points: Int, time
 pub fn Cluster.remove(edit self, region: Size, removal: Removal) {
   require region < @regions.size
   claim @history == old @history + [Fact.removal(removal)]
-  claim @regions[region].knows(:removal(removal))
+  claim @regions[region].facts() == (old @regions)[region].facts() + [Fact.removal(removal)]
   claim @differs_only_in(region, old self) and @in_flight == old @in_flight
 
   // A kept disqualification adds nothing to send. Any other removal is due to every peer.

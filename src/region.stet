@@ -151,6 +151,10 @@ pub spec fn Region.should_keep(self, removal: Removal) -> Bool {
   removal is :disqualify(score) and @holds_back(score)
 }
 
+pub spec fn Region.might_release(self, score: Score, removal: Removal) -> Bool {
+  @holds_back(score) and @board.is_next_in_line(score, removal.player(), @top_size)
+}
+
 pub spec fn Region.has_kept(self, fact: Fact) -> Bool { is_among(fact, @disk.kept, []) }
 
 // True if the score was recorded here, or the removal was decided here and is for sending.
@@ -281,6 +285,15 @@ pub proof fn Region.is_right(self) {
   @board.is_right(@top_size)
 }
 
+pub proof fn Region.releases_only_next_in_line(self, earlier: Region, removal: Removal) {
+  require @follows(earlier), @facts() == earlier.facts() + [Fact.removal(removal)]
+  claim every score in @top_list() {
+    if earlier.holds_back(score) { earlier.might_release(score, removal) }
+  }
+
+  @board.lifts_only_next_in_line(earlier.board, removal, @top_size)
+}
+
 pub fn Region.new(id: Size, region_count: Size, top_size: TopSize, relays: Bool = false) -> Region {
   claim (result.id, result.top_size, result.confirmed.size) == (id, top_size, region_count)
   claim result.facts().is_empty() and result.disk == Disk {} and result.has_no_receipts()
@@ -371,7 +384,7 @@ pub fn Region.remove(edit self, removal: Removal) {
 
 // The scores that it's holding back, and that this removal might lift onto its list.
 pub fn Region.could_release(self, removal: Removal) -> List<Score> {
-  claim every score in result { @holds_back(score) }
+  claim every score: Score { result.has(score) == @might_release(score, removal) }
 
   @board.next_in_line(removal.player(), @top_size).filter(score => @is_held_back(score))
 }

@@ -149,6 +149,7 @@ pub fn Simulation.record(edit self, region: Size, player: Player, points: Int, t
   require @is_running(region)
   claim (result.region, result.player, result.points, result.time) == (region, player, points, time)
   claim @cluster.history == old @cluster.history + [Fact.score(result)]
+  claim not (old @cluster.history).has(:score(result))
 
   @cluster.record(region, player, points, time)
 }
@@ -158,8 +159,19 @@ pub fn Simulation.remove(edit self, region: Size, removal: Removal) {
   claim @cluster.history == old @cluster.history + [Fact.removal(removal)]
   claim @cluster.regions[region].knows(:removal(removal))
 
+  // The traffic takes note of each held-back score that this lifts, and only of held-back ones.
+  spec was = (old @cluster).regions[region]
+  claim every score in @cluster.regions[region].top_list() {
+    if was.holds_back(score) { @traffic.seen_held_back.has(score) }
+  }
+
+  claim every score in @traffic.seen_held_back {
+    was.holds_back(score) or (old @traffic).seen_held_back.has(score)
+  }
+
   @traffic.note_held_back(@cluster.regions[region].could_release(removal))
   @cluster.remove(region, removal)
+  proof @cluster.regions[region].releases_only_next_in_line(was, removal)
 }
 
 pub fn Simulation.stop(edit self, region: Size) {

@@ -16,7 +16,7 @@ pub type Traffic {
   // By region, how many scores it had recorded when it last made its offers.
   considered: Map<Size, Size> = Map(),
   // Scores that were seen to be held back between two rounds.
-  seen_held_back: Set<Score> = Set(),
+  pub readonly seen_held_back: Set<Score> = Set(),
 }
 
 pub fn Traffic.new() -> Traffic { Traffic {} }
