@@ -726,3 +726,58 @@ test "a score that never left the list, or was sent before it did, isn't release
     """
   expect_played("play -", input, output)
 }
+
+test "each show has the list that the scores and removals so far give" with scenarios {
+  input = """
+    regions a b
+    top 1
+    score a x 9
+    score b y 7
+    score a x 6
+    score b z 6
+    score a w 1
+    settle
+    show
+    remove a y
+    settle
+    show
+    disqualify b x 9
+    score a y 99
+    settle
+    show
+    remove b x
+    settle
+    show
+    disqualify a z 6
+    score b z 1
+    settle
+    """
+  output = """
+    At line 9:
+    #  a    b    all valid scores
+    1  x 9  x 9  x 9
+    Settled. Every list equals the one from all valid scores.
+
+    At line 12:
+    #  a    b    all valid scores
+    1  x 9  x 9  x 9
+    Settled. Every list equals the one from all valid scores.
+
+    At line 16:
+    #  a    b    all valid scores
+    1  x 6  x 6  x 6
+    Settled. Every list equals the one from all valid scores.
+
+    At line 19:
+    #  a    b    all valid scores
+    1  z 6  z 6  z 6
+    Settled. Every list equals the one from all valid scores.
+
+    At the end:
+    #  a    b    all valid scores
+    1  w 1  w 1  w 1
+    Settled. Every list equals the one from all valid scores.
+
+    """
+  expect_played("play --brief -", input, output)
+}
