@@ -169,6 +169,26 @@ test "once everything is mended, a scenario prints the lists that a plain model 
   expect output.contains("Scores: {model.lines.count(line => line.starts_with("score "))} recorded")
 }
 
+test "at every show, all valid scores is the list that the plain model gives so far" (
+  turns: List<List<Step>>,
+  size: Few,
+) {
+  var model = Model { lines: ["regions a b c", "top {size + 1}"] }, expected = List<List<Text>>()
+  for steps in turns {
+    for step in steps { model.take_step(step) }
+    model.lines.push("show")
+    expected.push(model.rows(size + 1).map(last_column))
+  }
+
+  tables = play(model.lines.join("\n"), seed: 1, brief: true).split_text("\n\n").list()
+  for turn, list in expected {
+    lines = tables[turn].lines()
+    expect lines[2..lines.size - 1].filter(row => not row.ends_with("-")).map(last_column) == list
+  }
+}
+
+fn last_column(row: Str) -> Text { row.words().list().last_items(2).join(" ") }
+
 // Every score ties, and each has another player's score after it, so the list shows which of ann's
 // is her oldest.
 test "whichever regions record and disqualify equal scores, the right ones go" (
