@@ -12,7 +12,7 @@
 6. A region doesn't send a peer a score or a removal that the peer has confirmed, unless it has restarted since.
 7. Exchanges do settle, once every region is running and messages get through.
 8. A stopped region sends and hears nothing, and a cut link carries nothing either way.
-9. "All valid scores" counts every score and removal that the season or the scenario gave, and no others.
+9. "All valid scores" counts every score and removal that the season or the scenario gave, and no others. At a `show` that's all of them so far. It's worked out apart from the regions, as a check on their lists.
 10. With relaying, once exchanges settle, each group shows the one list that's right for all that its members hold. If it holds every region, that's the list from all valid scores.
 11. Relayed news doesn't circle for ever: once exchanges have settled and the last message is gone, nothing more passes over a working link until something changes.
 12. In a run with no faults, stops, restarts or cuts, relaying adds nothing to the scores and removals that are sent.

@@ -2,6 +2,7 @@
 import cli
 import io
 import system
+import ./reference
 import ./report
 import ./script
 import ./season
@@ -26,7 +27,8 @@ Scenario is cli.Cli { file as "FILE" }
 fn simulate_season(plan: season.Plan) -> Text {
   outcome = season.run(plan)
   region_names = List.filled_by(plan.regions, region => "region {region + 1}")
-  boards = report.leaderboards(outcome, region_names, plan.brief, player => "p{player}")
+  expected = reference.top_list(outcome.cluster.history, outcome.cluster.top_size)
+  boards = report.leaderboards(outcome, expected, region_names, plan.brief, player => "p{player}")
   boards + report.ending(outcome, plan.brief)
 }
 

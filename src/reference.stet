@@ -1,4 +1,4 @@
-// The leaderboard that one machine with every fact would show. The command and the tests judge the
+// The leaderboard that one machine with every fact would show. Seasons, claims and tests judge the
 // regions by it, so it's kept plain, and shares none of their code.
 import ./rules { accounts_for, beats, is_in_order, is_top_list, is_valid }
 import ./scores { Fact, Player, Removal, Score, TopSize }

@@ -7,35 +7,38 @@ import ./scores { Player, Score }
 import ./simulation { Simulation }
 import ./traffic
 
-data Standings { tops: List<List<Score>>, expected: List<Score>, differing: Int }
+data Standings { tops: List<List<Score>>, differing: Int }
 
-fn standings_of(cluster: Cluster) -> Standings {
-  claim is_top_list(result.expected, cluster.top_size, cluster.history)
+fn standings_of(cluster: Cluster, expected: [Score]) -> Standings {
+  proved require is_top_list(expected, cluster.top_size, cluster.history)
   claim result.tops.size == cluster.regions.size
   claim every id, region in cluster.regions { result.tops[id] == region.top_list() }
-  claim (result.differing == 0) == every top in result.tops { top == result.expected }
+  claim (result.differing == 0) == every top in result.tops { top == expected }
   claim if cluster.has_settled() { result.differing == 0 }
 
-  expected = reference.top_list(cluster.history, cluster.top_size)
   tops = cluster.regions.map(region => region.top())
   prove if cluster.has_settled() {
     every top in tops { top == expected }
   } by {
     cluster.agrees_once_settled()
+    cluster.has_one_right_list(expected)
   }
 
-  Standings { tops, expected, differing: tops.count(top => top != expected) }
+  Standings { tops, differing: tops.count(top => top != expected) }
 }
 
 // Every region's list, side by side with the one that all the valid scores give. A brief report
 // doesn't say how many rounds they took.
 pub fn leaderboards(
   simulation: Simulation,
+  expected: [Score],
   region_names: [Text],
   brief: Bool,
   player_name: fn(Player) -> Text,
 ) -> Text {
-  Standings { tops, expected, differing } = standings_of(simulation.cluster)
+  proved require is_top_list(expected, simulation.cluster.top_size, simulation.cluster.history)
+
+  Standings { tops, differing } = standings_of(simulation.cluster, expected)
   var headings: List<Text> = ["#"]
   for id, name in region_names {
     headings.push(if simulation.is_running(id) { name } else { "{name} (stopped)" })

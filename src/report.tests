@@ -9,11 +9,9 @@ test saving {
 }
 
 fn boards(simulation: Simulation) -> Text {
-  leaderboards(simulation, ["east", "west"], brief: false, player => if player == ann {
-    "ann"
-  } else {
-    "bob"
-  })
+  expected = reference.top_list(simulation.cluster.history, simulation.cluster.top_size)
+  names = ["ann", "bob"]
+  leaderboards(simulation, expected, ["east", "west"], brief: false, player => names[Int(player)])
 }
 
 test "the lists are shown before and after they settle" {

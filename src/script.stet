@@ -1,5 +1,6 @@
 // Plays a written scenario, which has one instruction on each line. README.md lists them.
 import ./ranking { Ranking }
+import ./referee { Referee }
 import ./report
 import ./scores { Fact, Player, Score, TopSize }
 import ./simulation { Percent, RegionCount, Simulation }
@@ -11,6 +12,7 @@ data Line { number: Int, words: List<Str> }
 
 type Stage {
   simulation: Simulation,
+  referee: Referee = Referee.new(),
   regions: Set<Text>,  // A name's position is its id, here and for players.
   players: Set<Text> = Set(),
   // The scores that no line has disqualified, by region, player and points. Those tie, so the best
@@ -31,6 +33,7 @@ type Stage {
   claim every score: Score {
     if @history().has(:removal(:disqualify(score))) { @history().has(:score(score)) }
   }
+  claim @referee.facts.is_prefix_of(@history())
   // A name keeps its id.
   claim every method {
     identical(@regions, old @regions) and (old @players.keys()).is_prefix_of(@players.keys())
@@ -246,8 +249,10 @@ fn Stage.oldest_anywhere(self, player: Player, points: Int) -> Score? {
 }
 
 fn Stage.show(edit self, title: Str) {
+  expected = @referee.top_list(@simulation.cluster.history, @simulation.cluster.top_size)
   boards = report.leaderboards(
     @simulation,
+    expected,
     @regions.keys(),
     @brief,
     player => @players.key_at(Int(player)),
