@@ -1,7 +1,7 @@
 # Notes
 
 ## Open questions about the spec
-- **Is a score held back if it was sent once, and has since dropped off the list?** Here it isn't, even if no peer confirmed it, so its disqualification is sent. A peer may hold that score, and would show it when a place opened, against rule 1.
+None.
 
 ## Rules that must always hold
 1. Once exchanges settle, every region shows exactly the top list that all the valid scores give.
@@ -23,12 +23,12 @@
 ## Other rules
 - Removing a player is a permanent ban. It covers all of that player's scores in every region, even those recorded later.
 - The earlier score wins a tie, by the time that its region stamped on it, then the lower-numbered region, and then the score that region recorded first.
+- In a scenario, a score's time is its line number. A larger number takes more bytes, so even blank lines can move the bytes a little.
 - A scenario's names match byte for byte, and removing a misspelled name gives no warning.
 - Any region may disqualify any score or remove any player, even one that it has never seen.
 - A removal that's given twice counts as two. If a region sent the first, it sends the second too. A random season may pick the same score or player more than once.
 - A disqualification that isn't kept goes to every region and spells out its score, even one that another region is holding back. Rule 5 is about scores that are sent to be listed.
-- A score counts as sent once it's in a message, even one that's lost to a cut link or a stopped peer. One that was on the list only between two exchanges hasn't been sent.
-- A shared score counts as released, once, if its region was holding it back, as in rule 13, at any moment before it was first sent. No round need have run meanwhile.
+- A score counts as sent once it's in a message, even one that's lost to a cut link or a stopped peer. It's never held back again, even if no peer confirmed it and it has dropped off the list. One that was on the list only between two exchanges hasn't been sent.
 - Receipts aren't saved. After a restart, a region offers every peer its listed scores and its removals again, apart from the disqualifications that it kept.
 - A message that's already in flight can arrive after its sender has stopped. It's lost if its receiver is stopped, or its link is cut, when it would arrive.
 - A region's disk only grows. It keeps removed scores too, though they never count again, and a restart reads all of it.

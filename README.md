@@ -25,10 +25,12 @@ One kind of removal isn't sent. When a region disqualifies a score that it's hol
     scores       839             400,000     99.7%
     removals   1,578                 120  -1215.0%
     bytes     78,342           4,710,588     98.3%
-    Scores: 100,000 recorded, 53 shared, 8 of those released after being held back.
+    Scores: 100,000 recorded, 53 shared, 10 of those released after being held back.
     Messages: 1,384 sent, 763 lost. Restarts: 20.
 
-"Sent" includes every resend and receipt. "Copying everything" is a perfect network that carries each score and removal to each other region once, even a disqualification that's kept. So the saving can be negative for removals, since all the others go everywhere, and for a run with only a few scores. A message is "lost" if it never arrives, whether by chance or through an outage.
+"Sent" includes every resend and receipt. "Copying everything" is a perfect network that carries each score and removal to each other region once, even a disqualification that's kept. So the saving can be negative for removals, since all the others go everywhere, and for a run with only a few scores. A message is "lost" if it never arrives, whether by chance or through an outage. A shared score counts as "released", once, if its region was holding it back at any moment before it was first sent, even if no round ran meanwhile.
+
+**A long outage can wipe out the saving.** A region can't tell a stopped peer from lost messages, so in every round it resends all that the peer hasn't confirmed. With 8 regions, 200,000 scores and 4,000 sent disqualifications over 1,000 rounds, 91% of the bytes are saved. With one region stopped for 100 rounds it's 88%, for 500 it's 21%, and for 600 it's negative. A random season's outages last at most five rounds, which is too short to show this.
 
 `play` runs a scenario from a file, or from standard input with `-`, and ends with the same report. A scenario begins with `regions` and `top`, and a word that begins with # starts a comment.
 
@@ -128,11 +130,12 @@ Unless they say otherwise, these hold with or without relaying, for any number o
 - A stopped region sends nothing, and nothing about it changes. What it sent before it stopped can still arrive.
 - No message crosses a link while it's cut, in either direction, though relayed news can go round it. A message that's delayed until the link is mended can still arrive.
 - A message is counted as lost exactly when it has left the network without ever arriving.
-- The list called "all valid scores" is the right one for every score and removal that the simulation was given, and for no others.
+- When a region's own removal lifts a score that it was holding back, that score is noted as held back, and it notes none that wasn't. The count of released scores, which uses those notes, is only tested.
+- At every `show` and at the end, the list called "all valid scores" is the right one for every score and removal that the simulation has been given so far, and for no others.
 - A scenario gives the simulation one score or removal for each `score`, `disqualify` and `remove` line, with that line's player and points. Splitting the lines into words and printing the lists are only tested.
 - A `disqualify` line never picks a score that an earlier line disqualified, or another region's while the named region has a matching one left. Apart from that, it picks the oldest.
 
-src/rules.stet defines a right list. The claims are beside the code, mostly in src/region.stet, src/cluster.stet and src/simulation.stet, and the longer arguments are in src/proofs/.
+src/rules.stet defines a right list. "All valid scores" comes from src/reference.stet for a season and from src/referee.stet for a scenario, and neither shares any code with the regions. The claims are beside the code, mostly in src/region.stet, src/cluster.stet and src/simulation.stet, and the longer arguments are in src/proofs/.
 
 ## What's only tested
 - That `settle` finishes when faults are on, which depends on the random numbers, or while a region or a link is down.
@@ -144,6 +147,8 @@ src/rules.stet defines a right list. The claims are beside the code, mostly in s
 - Splitting a scenario into words, its error messages, and that its other instructions, such as `stop` and `cut`, act on what they name.
 - Which region a `disqualify` or a `remove` starts from, and that a `disqualify` is only refused if no matching score is left.
 - That the list size is the one that was asked for, that `--relay` turns relaying on, and that a random season has as many scores, removals and restarts as were asked for.
+- That a score counts as released exactly if it was ever held back. Random runs look at every region after every step.
+- That a million scores take seconds, with a thousand `show` lines, or with 100,000 places and as many disqualifications.
 - The other traffic figures, the printed report and the exit codes. Random scenarios compare the printed lists with a separate, plain model.
 
 Each report also checks, as it runs, that the lists equal the one computed from all valid scores whenever it says so.
