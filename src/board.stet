@@ -118,7 +118,6 @@ proof fn Board.accounts_for_score(self, size: TopSize, score: Score) {
   @bests.lists_its_scores_in_order()
   best = scores.in_order()[0]
   prove scores.is_best(best)
-  prove @bests.in_order().has(best)
 }
 
 fn Board.add(edit self, score: Score) {

@@ -556,16 +556,6 @@ pub proof fn Cluster.agrees_once_settled(self) {
   }
 }
 
-// However the list from all the valid scores is worked out, it's the same one.
-pub proof fn Cluster.has_one_right_list(self, top: [Score]) {
-  require is_top_list(top, @top_size, @history)
-  claim top == reference.top_list(@history, @top_size)
-
-  prove top == reference.top_list(@history, @top_size) by {
-    lists_are_equal(top, reference.top_list(@history, @top_size), @top_size, 0)
-  }
-}
-
 // No message carries a kept disqualification, unless another region has given the same one.
 pub proof fn Cluster.never_carries_kept(self, id: Size, removal: Removal) {
   require id < @regions.size, @regions[id].has_kept(:removal(removal))

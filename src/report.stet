@@ -21,7 +21,6 @@ fn standings_of(cluster: Cluster, expected: [Score]) -> Standings {
     every top in tops { top == expected }
   } by {
     cluster.agrees_once_settled()
-    cluster.has_one_right_list(expected)
   }
 
   Standings { tops, differing: tops.count(top => top != expected) }

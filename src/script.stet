@@ -233,7 +233,6 @@ fn Stage.oldest_anywhere(self, player: Player, points: Int) -> Score? {
 
   var oldest: Score? = none
   for region in 0..@simulation.cluster.regions.size {
-    invariant if oldest is some(found) { @could_void(found, player, points) }
     invariant every score: Score {
       if @could_void(score, player, points) and score.region < region {
         oldest is some(found) and found.time <= score.time

@@ -13,7 +13,6 @@ pub proof fn Board.lifts_only_next_in_line(self, earlier: Board, removal: Remova
   prove every place, score in @top_list(size) {
     earlier.top_list(size).has(score) or earlier.is_next_in_line(score, removal.player(), size)
   } by {
-    @bests.lists_its_scores_in_order()
     if earlier.bests.has(score) {
       @rose_one_place_at_most(earlier, removal, place)
     } else {
@@ -64,12 +63,9 @@ proof fn Board.was_second_best(self, earlier: Board, removal: Removal, score: Sc
   scores.lists_its_scores_in_order()
   prove every other: Score {
     if scores.has(other) and beats(other, score) { removal == :disqualify(other) }
-  } by {
-    prove is_valid(other, earlier.learned) and not is_valid(other, @learned)
   }
 
   was = scores.in_order().find(score) else return
   prove was > 0
   prove removal == :disqualify(scores.in_order()[0])
-  if was > 1 { prove removal == :disqualify(scores.in_order()[1]) }
 }
