@@ -125,8 +125,9 @@ pub fn Ranking.best(self) -> Score? {
   @at(0)
 }
 
-// The score that has this many better ones.
-pub fn Ranking.at(self, place: Size) -> Score? {
+// The score that has this many better ones. A list may have more places than a Size can count.
+pub fn Ranking.at(self, place: Int) -> Score? {
+  require place >= 0
   claim result == @in_order().get(place)
 
   var passed: Size = 0

@@ -16,6 +16,12 @@ test "of a player's equal scores, the region's own is disqualified, or else the 
   expect final_lists(played) == ["1" + " {first} 5".repeat(3), "2" + " {second} 5".repeat(3)]
 }
 
+test "a list may have as many places as an Int can count" {
+  top = each(92372036854775807, Int.max_value())
+  expect play("regions a\ntop {top}\nscore a x 9\nscore a y 5\ndisqualify a x 9", seed: 1)
+    .contains("1  y 5  y 5\nSettled")
+}
+
 test "a player can be removed before playing" {
   expect final_lists(["remove b ann", "score a ann 5", "score a bob -1  # A comment", "settle"])
     == ["1 bob -1 bob -1 bob -1"]
