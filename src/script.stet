@@ -52,11 +52,12 @@ spec fn Stage.means(self, line: Line, fact: Fact, earlier: [Fact]) -> Bool {
       and parsed_int(points) == score.points
       and @regions.keys().get(score.region) == region
       and score.time == line.number
-    (["disqualify", region, player, points], :removal(:disqualify(score))) => parsed_int(points)
-        == score.points
-      and @is_named(score.player, player)
-      and @regions.position(region) is some(id)
-      and is_first_to_go(score, id, earlier)
+    (["disqualify", region, player, points], :removal(:disqualify(score))) => {
+      id = @regions.position(region) else return false
+      @is_named(score.player, player)
+        and parsed_int(points) == score.points
+        and is_first_to_go(score, id, earlier)
+    }
     (["remove", _, player], :removal(:remove_player(removed))) => @is_named(removed, player)
     else => false
   }
