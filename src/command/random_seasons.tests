@@ -56,10 +56,39 @@ test "a seed picks the same scores from a list that's long, and never full" with
   })
 }
 
+test "a seed gives the same relayed season, through losses and restarts" with scenarios {
+  output = """
+    #  region 1     region 2     region 3     region 4     all valid scores
+    1  p290 27,000  p290 27,000  p290 27,000  p290 27,000  p290 27,000
+    2  p283 26,580  p283 26,580  p283 26,580  p283 26,580  p283 26,580
+    3  p288 26,180  p288 26,180  p288 26,180  p288 26,180  p288 26,180
+    Settled after 28 rounds. Every list equals the one from all valid scores.
+
+    traffic     sent  copying everything    saved
+    scores       265               6,000    95.5%
+    removals     637                  90  -607.8%
+    bytes     27,792              58,404    52.4%
+    Scores: 2,000 recorded, 39 shared, 11 of those released after being held back.
+    Messages: 418 sent, 252 lost. Restarts: 8.
+
+    """
+  size = "--regions 4 --top 3 --scores 2000 --players 300 --rounds 20"
+  with_tool(() => {
+    expect run_command("simulate --relay {size} --loss 40 --restarts 8 --seed 5")
+      == CommandResult { stdout: output }
+  })
+}
+
 test "an impossible season is refused" with scenarios {
   options = each("--regions 0", "--top 0", "--loss 100", "--players 0", "--rounds 0", "--scores 0")
   with_tool(() => {
     result = run_command("simulate {options}")
     expect result.exit_code == 2 and result.stdout == ""
+  })
+}
+
+test "a refusal names the option that's out of range" with scenarios {
+  with_tool(() => {
+    expect run_command("simulate --loss 100").stderr.contains("--loss")
   })
 }

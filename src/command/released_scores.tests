@@ -91,3 +91,30 @@ test "a score that never left the list, or was sent before it did, isn't release
     """
   expect_played(input, output)
 }
+
+test "a lone region shares nothing, and so releases nothing" with scenarios {
+  input = """
+    regions solo
+    top 1
+    score solo x 9
+    score solo y 5
+    exchange
+    disqualify solo x 9
+    settle
+    """
+  output = """
+    At the end:
+    #  solo  all valid scores
+    1  y 5   y 5
+    Settled after 1 round. Every list equals the one from all valid scores.
+
+    traffic   sent  copying everything  saved
+    scores       0                   0      -
+    removals     0                   0      -
+    bytes        0                   0      -
+    Scores: 2 recorded, 0 shared, 0 of those released after being held back.
+    Messages: 0 sent, 0 lost. Restarts: 0.
+
+    """
+  expect_played(input, output)
+}

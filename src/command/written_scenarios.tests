@@ -12,6 +12,39 @@ test "the example prints what's kept beside it" with scenarios {
   })
 }
 
+test "comments and blank lines count as lines, names match exactly, and points may be extreme"
+    with scenarios {
+  input = """
+    # Comments and blank lines count as lines.
+    regions east west
+    top 4
+
+    show
+    score west ann#42 -9223372036854775808  # The lowest points.
+    score east ann 9223372036854775807
+    score east Ann 0
+    remove west anne
+    settle
+    """
+  output = """
+    At line 5:
+    #  east  west  all valid scores
+    Settled. Every list equals the one from all valid scores.
+
+    At the end:
+    #  east                               west                               all valid scores
+    1  ann 9,223,372,036,854,775,807      ann 9,223,372,036,854,775,807      ann 9,223,372,036,854,775,807
+    2  Ann 0                              Ann 0                              Ann 0
+    3  ann#42 -9,223,372,036,854,775,808  ann#42 -9,223,372,036,854,775,808  ann#42 -9,223,372,036,854,775,808
+    Settled. Every list equals the one from all valid scores.
+
+    """
+  with_tool(() => {
+    write_file("season.txt", input)
+    expect run_command("play --brief season.txt") == CommandResult { stdout: output }
+  })
+}
+
 test "a brief report leaves out the rounds and the traffic" with scenarios {
   lists = """
     At the end:
@@ -103,5 +136,13 @@ test "a scenario that's wrong or unreadable prints only why" with scenarios {
     write_file("in", [u8(0xff)])
     expect run_command("play in")
       == CommandResult { exit_code: 2, stderr: "leaderboards: the scenario isn't UTF-8 text\n" }
+  })
+}
+
+test "a mistake after a show prints only why" with scenarios {
+  input = "regions a b\ntop 1\nscore a x 5\nshow\ndisqualify b x 5\ndisqualify a x 5\n"
+  stderr = "leaderboards: line 6: x has no score of 5 left to disqualify\n"
+  with_tool(() => {
+    expect run_command("play -", input: input) == CommandResult { exit_code: 1, stderr }
   })
 }
