@@ -263,7 +263,7 @@ pub fn Cluster.remove(edit self, region: Size, removal: Removal) {
   claim if was.should_keep(removal) {
     @regions[region].sends_the_same_as(was)
   } else {
-    every peer in 0..@regions.size { not @regions[region].is_done_with(peer) }
+    every peer in 0..@regions.size { not @regions[region].owes_no_offer_to(peer) }
   }
 
   @regions[region].remove(removal)
@@ -289,7 +289,8 @@ pub fn Cluster.restart(edit self, region: Size) {
 pub fn Cluster.send_offers(edit self, from: Size) -> List<Message> {
   require from < @regions.size
   claim every to in 0..@regions.size {
-    result.any(message => message.to == to) == not (to == from or @regions[from].is_done_with(to))
+    result.any(message => message.to == to)
+      == not (to == from or @regions[from].owes_no_offer_to(to))
   }
 
   claim every j in 0..result.size {
@@ -364,7 +365,7 @@ pub fn Cluster.send_bulletins(edit self, from: Size) -> List<Message> {
   require from < @regions.size
   proved require @relays
   claim every to in 0..@regions.size {
-    result.any(message => message.to == to) == not @regions[from].owes_nothing_to(to)
+    result.any(message => message.to == to) == not @regions[from].owes_no_bulletin_to(to)
   }
 
   claim every message in result {
@@ -509,32 +510,33 @@ pub fn Cluster.drop(edit self, index: Size) {
   _ = @in_flight.swap_remove(index)
 }
 
-// Exchanges have settled when no region has anything to offer another.
-pub fn Cluster.is_settled(self) -> Bool {
-  claim result == @has_settled()
+pub fn Cluster.has_offer_for_any_link(self) -> Bool {
+  claim result == not @owes_no_offer_on_any_link()
   claim Ranking.top.calls.size <= @regions.size
 
-  @regions.all(region => region.offers().all(offer => offer is none))
+  @regions.any(region => region.offers().any(offer => offer is not none))
 }
 
-pub spec fn Cluster.has_settled(self) -> Bool {
+// Without relaying, this is what a report calls "Settled". With relaying it isn't, since it leaves
+// out bulletins, and counts offers that an outage is holding up.
+pub spec fn Cluster.owes_no_offer_on_any_link(self) -> Bool {
   every from, sender in @regions {
-    every to in 0..@regions.size { from == to or sender.is_done_with(to) }
+    every to in 0..@regions.size { from == to or sender.owes_no_offer_to(to) }
   }
 }
 
 // True if one region has neither an offer nor a bulletin for the other.
-pub spec fn Cluster.has_nothing_for(self, from: Size, to: Size) -> Bool {
+pub spec fn Cluster.owes_no_message_on_link(self, from: Size, to: Size) -> Bool {
   sender = @regions.get(from) else return false
-  (from == to or sender.is_done_with(to)) and if @relays { sender.owes_nothing_to(to) }
+  (from == to or sender.owes_no_offer_to(to)) and if @relays { sender.owes_no_bulletin_to(to) }
 }
 
-// Without relaying, this is the same as having settled.
-pub spec fn Cluster.has_nothing_to_send(self) -> Bool {
-  @has_settled()
+// The network is silent, even where it's down. Without relaying, the only messages owed are offers.
+pub spec fn Cluster.owes_no_message_on_any_link(self) -> Bool {
+  @owes_no_offer_on_any_link()
     and if @relays {
       every sender in @regions {
-        every to in 0..@regions.size { sender.owes_nothing_to(to) }
+        every to in 0..@regions.size { sender.owes_no_bulletin_to(to) }
       }
     }
 }
@@ -544,9 +546,10 @@ pub spec fn Cluster.passes_per_round(self) -> Int {
   if @relays { 2 * @regions.size } else { @regions.size }
 }
 
-// Once exchanges settle, every region shows exactly the top list of all the valid scores.
+// Once exchanges settle, every region shows exactly the top list of all the valid scores. With
+// relaying this holds even sooner, while there may still be bulletins to send.
 pub proof fn Cluster.agrees_once_settled(self) {
-  require @has_settled()
+  require @owes_no_offer_on_any_link()
   claim every region in @regions { region.top() == reference.top_list(@history, @top_size) }
 
   prove every id in 0..@regions.size {
@@ -570,11 +573,12 @@ pub proof fn Cluster.never_carries_kept(self, id: Size, removal: Removal) {
   }
 }
 
-// True if no two running regions with an uncut link between them have anything to send each other.
-pub spec fn Cluster.has_settled_within(self, outages: Outages) -> Bool {
+// This is what `settle` waits for. With relaying, a report then says "Settled" if one group holds
+// every region, and otherwise "Settled in groups", unless every region is stopped.
+pub spec fn Cluster.owes_no_message_on_working_links(self, outages: Outages) -> Bool {
   every from in 0..@regions.size {
     every to in 0..@regions.size {
-      if outages.links(from, to) { @has_nothing_for(from, to) }
+      if outages.links(from, to) { @owes_no_message_on_link(from, to) }
     }
   }
 }
@@ -594,7 +598,9 @@ pub proof fn Cluster.group_agrees_once_settled(
   group: [Size],
   held: [Fact],
 ) {
-  require @relays, @has_settled_within(outages), outages.is_group(group, @regions.size)
+  require @relays,
+    @owes_no_message_on_working_links(outages),
+    outages.is_group(group, @regions.size)
   require @holds_just(group, held)
   claim every id in group { @regions[id].top() == reference.top_list(held, @top_size) }
 
@@ -607,7 +613,9 @@ pub proof fn Cluster.group_agrees_once_settled(
 
 // If the group holds every region, that's the list from all the valid scores.
 pub proof fn Cluster.agrees_once_joined(self, outages: Outages, group: [Size]) {
-  require @relays, @has_settled_within(outages), outages.is_group(group, @regions.size)
+  require @relays,
+    @owes_no_message_on_working_links(outages),
+    outages.is_group(group, @regions.size)
   require every id in 0..@regions.size { group.has(id) }
   claim every region in @regions { region.top() == reference.top_list(@history, @top_size) }
 
@@ -626,9 +634,9 @@ pub spec fn Cluster.has_spread_removals(self) -> Bool {
   }
 }
 
-// The most complete exchanges that it can still take to settle.
+// The most complete exchanges that it can still take until no offer is owed.
 pub spec fn Cluster.exchanges_left(self) -> Int {
-  if @has_settled() { 0 } else if @has_spread_removals() { 1 } else { 2 }
+  if @owes_no_offer_on_any_link() { 0 } else if @has_spread_removals() { 1 } else { 2 }
 }
 
 // True after a complete exchange: all that any region had to offer then has been confirmed.
@@ -642,7 +650,7 @@ pub spec fn Cluster.has_exchanged_since(self, earlier: Cluster) -> Bool {
 
 // No message, however late or often it arrives, undoes any progress, and each complete exchange
 // makes some.
-pub proof fn Cluster.nears_settling(self, earlier: Cluster) {
+pub proof fn Cluster.runs_out_of_offers(self, earlier: Cluster) {
   require @continues(earlier)
   claim @exchanges_left() <= earlier.exchanges_left()
   claim if @has_exchanged_since(earlier) {

@@ -15,7 +15,7 @@ fn Cluster.exchange(edit self) {
 fn Cluster.settle(edit self) {
   @exchange()
   @exchange()
-  expect @is_settled()
+  expect not @has_offer_for_any_link()
 }
 
 // Sends a region's offers, and loses all but the one for this peer.
@@ -39,10 +39,10 @@ test "a place that opens goes to the best held-back score of any region" {
   cluster.settle()
   _ = cluster.record(1, bob, 10, time: 1)
   runner_up = cluster.record(2, cy, 20, time: 2)
-  expect cluster.is_settled() and cluster.all_show([cheat])
+  expect not cluster.has_offer_for_any_link() and cluster.all_show([cheat])
 
   cluster.remove(each(0..3), :disqualify(cheat))
-  expect not cluster.is_settled()
+  expect cluster.has_offer_for_any_link()
   cluster.settle()
   expect cluster.all_show([runner_up])
 }
@@ -92,9 +92,9 @@ test "it can take two exchanges to settle" {
   cluster.settle()
   cluster.remove(1, :disqualify(cheat))
   cluster.exchange()
-  expect not cluster.is_settled()
+  expect cluster.has_offer_for_any_link()
   cluster.exchange()
-  expect cluster.is_settled() and cluster.all_show([hidden])
+  expect not cluster.has_offer_for_any_link() and cluster.all_show([hidden])
 }
 
 test "whenever exchanges have settled, every list is the reference's" (
@@ -104,7 +104,7 @@ test "whenever exchanges have settled, every list is the reference's" (
   var cluster = Cluster(3, top_size: size + 1)
   for step in steps + [:settle] {
     cluster.take_step(step)
-    if cluster.is_settled() {
+    if not cluster.has_offer_for_any_link() {
       expect cluster.all_show(reference.top_list(cluster.history, size + 1))
     }
   }

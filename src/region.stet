@@ -208,7 +208,7 @@ pub spec fn Region.should_offer(self, peer: Size, offer: Offer) -> Bool {
 // True if there's the right offer for each peer that needs one, by its id, and for no other region.
 pub spec fn Region.should_send(self, offers: [Offer?]) -> Bool {
   offers.size == @confirmed.size
-    and (every peer, made in offers { (made is none) == (peer == @id or @is_done_with(peer)) })
+    and (every peer, made in offers { (made is none) == (peer == @id or @owes_no_offer_to(peer)) })
     and every peer, made in offers {
       if made is some(offer) { @should_offer(peer, offer) }
     }
@@ -216,7 +216,7 @@ pub spec fn Region.should_send(self, offers: [Offer?]) -> Bool {
 
 // True if the peer has confirmed all this region's removals, and all its scores that are on its
 // list.
-pub spec fn Region.is_done_with(self, peer: Size) -> Bool {
+pub spec fn Region.owes_no_offer_to(self, peer: Size) -> Bool {
   @confirmed.get(peer) is some(confirmed) and @is_satisfied_by(confirmed)
 }
 
@@ -247,7 +247,7 @@ pub spec fn Region.owes(self, peer: Size, topic: Topic) -> Bool {
     and @ledger.held(topic, peer) < @disk.archive.count(topic)
 }
 
-pub spec fn Region.owes_nothing_to(self, peer: Size) -> Bool {
+pub spec fn Region.owes_no_bulletin_to(self, peer: Size) -> Bool {
   every topic: Topic { not @owes(peer, topic) }
 }
 
@@ -268,7 +268,7 @@ pub spec fn Region.should_relay(self, peer: Size, parcel: Parcel) -> Bool {
 // True if it has the same offers and bulletins to send as it had then.
 pub spec fn Region.sends_the_same_as(self, earlier: Region) -> Bool {
   every peer: Size {
-    @is_done_with(peer) == earlier.is_done_with(peer)
+    @owes_no_offer_to(peer) == earlier.owes_no_offer_to(peer)
       and (every offer: Offer {
         @should_offer(peer, offer) == earlier.should_offer(peer, offer)
       })
@@ -431,7 +431,7 @@ fn Region.offers_of(self, listed: [Score]) -> List<Offer?> {
 fn Region.offer_for(self, peer: Size, listed: [Score]) -> Offer? {
   require peer < @confirmed.size
   proved require listed == @top_list().filter(score => score.region == @id)
-  claim (result is none) == @is_done_with(peer)
+  claim (result is none) == @owes_no_offer_to(peer)
 
   // A score is only sent by its own region, and only while it's on that region's list.
   claim if result is some(offer) {
@@ -496,7 +496,7 @@ pub fn Region.bulletins(self) -> List<List<Parcel>> {
     every parcel in parcels { @should_relay(peer, parcel) }
   }
 
-  claim every peer, parcels in result { parcels.is_empty() == @owes_nothing_to(peer) }
+  claim every peer, parcels in result { parcels.is_empty() == @owes_no_bulletin_to(peer) }
 
   // A list can be long, so what every peer holds is left out once, and not for each of them.
   topics =
@@ -529,7 +529,7 @@ fn Region.bulletin_for(self, peer: Size, topics: [Topic]) -> List<Parcel> {
   }
 
   claim every parcel in result { @should_relay(peer, parcel) }
-  claim result.is_empty() == @owes_nothing_to(peer)
+  claim result.is_empty() == @owes_no_bulletin_to(peer)
 
   var parcels = List<Parcel>()
   for done, topic in topics {

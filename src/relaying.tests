@@ -75,7 +75,7 @@ test "whenever exchanges have settled, each group shows the list for all that it
   var simulation = new_chain(size, faults, seed)
   for step in steps + [:play(:settle)] {
     simulation.take_step(step)
-    if simulation.can_make_progress() { continue }
+    if simulation.has_message_for_working_link() { continue }
 
     for group in simulation.outages.groups(region_count) {
       facts = if group.size == region_count {
@@ -135,7 +135,7 @@ test "without faults, relaying ends in four rounds a link, or in three if nothin
   simulation.faults = Faults {}
   var mended = copy simulation
   for _ in 0..4 * (region_count - 1) + 1 { simulation.run_round() }
-  expect not simulation.can_make_progress()
+  expect not simulation.has_message_for_working_link()
 
   for a in 0..region_count {
     if not mended.is_running(a) { mended.restart(a) }
@@ -143,5 +143,5 @@ test "without faults, relaying ends in four rounds a link, or in three if nothin
   }
 
   for _ in 0..3 { mended.run_round() }
-  expect not mended.can_make_progress()
+  expect not mended.has_message_for_working_link()
 }

@@ -14,10 +14,10 @@ fn standings_of(cluster: Cluster, expected: [Score]) -> Standings {
   claim result.tops.size == cluster.regions.size
   claim every id, region in cluster.regions { result.tops[id] == region.top_list() }
   claim (result.differing == 0) == every top in result.tops { top == expected }
-  claim if cluster.has_settled() { result.differing == 0 }
+  claim if cluster.owes_no_offer_on_any_link() { result.differing == 0 }
 
   tops = cluster.regions.map(region => region.top())
-  prove if cluster.has_settled() {
+  prove if cluster.owes_no_offer_on_any_link() {
     every top in tops { top == expected }
   } by {
     cluster.agrees_once_settled()
@@ -86,7 +86,7 @@ type Settlement = unsettled | in_groups(List<List<Size>>) | everywhere
 
 fn settlement_of(simulation: Simulation) -> Settlement {
   spec state = simulation.cluster
-  claim result is :unsettled or simulation.has_settled_in_groups()
+  claim result is :unsettled or state.owes_no_message_on_working_links(simulation.outages)
   claim if result is :in_groups(found) {
     state.relays and every group in found { simulation.outages.is_group(group, state.regions.size) }
   }
@@ -100,14 +100,14 @@ fn settlement_of(simulation: Simulation) -> Settlement {
 
   Simulation { cluster, outages, .. } = simulation
   if not cluster.relays {
-    if not cluster.is_settled() { return :unsettled }
+    if cluster.has_offer_for_any_link() { return :unsettled }
 
     proof cluster.agrees_once_settled()
     return :everywhere
   }
 
   groups = outages.groups(cluster.regions.size)
-  if groups.is_empty() or simulation.can_make_progress() { return :unsettled }
+  if groups.is_empty() or simulation.has_message_for_working_link() { return :unsettled }
   if any id in 0..cluster.regions.size { not groups[0].has(id) } { return :in_groups(groups) }
 
   proof cluster.agrees_once_joined(outages, groups[0])

@@ -48,7 +48,8 @@ type Season {
   }
 
 pub fn run(plan: Plan) -> Simulation {
-  claim result.cluster.has_settled() and result.has_settled_in_groups()
+  claim result.cluster.owes_no_offer_on_any_link()
+    and result.cluster.owes_no_message_on_working_links(result.outages)
 
   var season = Season {
     plan,

@@ -34,7 +34,7 @@ test "a season does all that was planned, and ends with the right lists" (
   outcome = run(plan)
   cluster = outcome.cluster
   expected = reference.top_list(cluster.history, top)
-  expect cluster.is_settled()
+  expect not cluster.has_offer_for_any_link()
   expect cluster.regions.all(region => region.top() == expected)
   expect cluster.history.count(fact => fact is :score(_)) == 100
   expect cluster.history.count(fact => fact is :removal(:disqualify(_))) == disqualify

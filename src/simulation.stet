@@ -68,9 +68,9 @@ spec fn can_deliver(cluster: Cluster, index: Int, outages: Outages) -> Bool {
   cluster.in_flight.get(index) is some(packet) and not is_blocked(packet.message, outages)
 }
 
-// True if exchanges have settled, and no message is left that could arrive.
+// True if no message can arrive, whether it has been sent yet or not.
 spec fn is_quiet(outages: Outages, cluster: Cluster) -> Bool {
-  cluster.has_settled_within(outages)
+  cluster.owes_no_message_on_working_links(outages)
     and every packet in cluster.in_flight { is_blocked(packet.message, outages) }
 }
 
@@ -117,8 +117,6 @@ pub spec fn Simulation.is_all_up(self) -> Bool {
     every b in 0..@cluster.regions.size { not @outages.is_cut(a, b) }
   }
 }
-
-pub spec fn Simulation.has_settled_in_groups(self) -> Bool { @cluster.has_settled_within(@outages) }
 
 spec fn Simulation.is_perfect(self) -> Bool { @is_all_up() and @faults == Faults {} }
 
@@ -216,8 +214,8 @@ pub fn Simulation.run_round(edit self) {
   // The network has no faults but those that it was given.
   claim if @is_perfect() { @is_clean_since(old self) }
 
-  // Once it has settled, and the last messages are gone, it sends nothing more.
-  claim if (old @cluster).has_nothing_to_send() and (old @cluster.in_flight).is_empty() {
+  // Once no message is owed or in flight, it sends nothing more.
+  claim if (old @cluster).owes_no_message_on_any_link() and (old @cluster.in_flight).is_empty() {
     @is_silent_since(old self)
   }
 
@@ -236,7 +234,7 @@ pub fn Simulation.run_round(edit self) {
   if @cluster.relays { @send_all_bulletins() }
   spec posted = @cluster
   @carry_messages()
-  proof @cluster.nears_settling(start)
+  proof @cluster.runs_out_of_offers(start)
   prove if @all_are_running() and @is_clean_since(old self) {
     @cluster.has_exchanged_since(start)
   } by {
@@ -246,8 +244,8 @@ pub fn Simulation.run_round(edit self) {
 
 // Runs rounds until the regions that can reach each other have nothing left to send.
 pub fn Simulation.settle(edit self) {
-  claim @has_settled_in_groups()
-  claim if @is_all_up() { @cluster.has_settled() }
+  claim @cluster.owes_no_message_on_working_links(@outages)
+  claim if @is_all_up() { @cluster.owes_no_offer_on_any_link() }
 
   // On a perfect network it never starts a third round, whatever went wrong before, unless it
   // has bulletins to send.
@@ -255,7 +253,7 @@ pub fn Simulation.settle(edit self) {
     if (old self).is_perfect() and not now.cluster.relays { now.rounds < old @rounds + 2 }
   }
 
-  while @can_make_progress() {
+  while @has_message_for_working_link() {
     invariant identical(@outages, old @outages) and respects(@outages, old @cluster, @cluster)
     invariant if (old self).is_perfect() and not @cluster.relays {
       @rounds + @cluster.exchanges_left() <= old @rounds + 2
@@ -268,7 +266,7 @@ pub fn Simulation.settle(edit self) {
 fn Simulation.send_all_offers(edit self) {
   claim Ranking.top.calls.size <= @cluster.regions.size
   claim only_adds_messages(old @cluster, @cluster) and @traffic.lost == old @traffic.lost
-  claim if (old @cluster).has_settled() { @is_silent_since(old self) }
+  claim if (old @cluster).owes_no_offer_on_any_link() { @is_silent_since(old self) }
   claim every from in 0..@cluster.regions.size {
     @outages.is_stopped(from) or has_offered_to_all(@cluster, from)
   }
@@ -284,7 +282,7 @@ fn Simulation.send_offers(edit self, from: Size) {
   proved require not @outages.is_stopped(from)
   claim Ranking.top.calls.size <= 1
   claim only_adds_messages(old @cluster, @cluster) and @traffic.lost == old @traffic.lost
-  claim if (old @cluster).has_settled() { @is_silent_since(old self) }
+  claim if (old @cluster).owes_no_offer_on_any_link() { @is_silent_since(old self) }
   claim has_offered_to_all(@cluster, from)
 
   for message in @cluster.send_offers(from) { @traffic.note_sent(message) }
@@ -295,7 +293,7 @@ fn Simulation.send_all_bulletins(edit self) {
   proved require @cluster.relays
   claim Ranking.top.calls.size <= @cluster.regions.size
   claim only_adds_messages(old @cluster, @cluster) and @traffic.lost == old @traffic.lost
-  claim if (old @cluster).has_nothing_to_send() { @is_silent_since(old self) }
+  claim if (old @cluster).owes_no_message_on_any_link() { @is_silent_since(old self) }
 
   for from in 0..@cluster.regions.size {
     invariant identical(@outages, old @outages) and respects(@outages, old @cluster, @cluster)
@@ -309,7 +307,7 @@ fn Simulation.send_bulletins(edit self, from: Size) {
   proved require @cluster.relays and not @outages.is_stopped(from)
   claim Ranking.top.calls.size <= 1
   claim only_adds_messages(old @cluster, @cluster) and @traffic.lost == old @traffic.lost
-  claim if (old @cluster).has_nothing_to_send() { @is_silent_since(old self) }
+  claim if (old @cluster).owes_no_message_on_any_link() { @is_silent_since(old self) }
 
   for message in @cluster.send_bulletins(from) { @traffic.note_sent(message) }
 }
@@ -382,19 +380,19 @@ fn Simulation.drop(edit self, index: Size) {
 
 fn Simulation.happens(edit self, chance: Percent) -> Bool { @rng.below(100) < chance }
 
-// True if a running region has something to send over a working link.
-pub fn Simulation.can_make_progress(self) -> Bool {
-  claim result == not @has_settled_in_groups()
-  claim if @is_all_up() { result == not @cluster.has_nothing_to_send() }
+// True if a running region has an offer or a bulletin for a running peer, over an uncut link.
+pub fn Simulation.has_message_for_working_link(self) -> Bool {
+  claim result == not @cluster.owes_no_message_on_working_links(@outages)
+  claim if @is_all_up() { result == not @cluster.owes_no_message_on_any_link() }
   claim Ranking.top.calls.size <= @cluster.passes_per_round()
 
-  @has_offer_due() or (@cluster.relays and @has_bulletin_due())
+  @has_offer_for_working_link() or (@cluster.relays and @has_bulletin_for_working_link())
 }
 
-fn Simulation.has_offer_due(self) -> Bool {
+fn Simulation.has_offer_for_working_link(self) -> Bool {
   claim result == any from, sender in @cluster.regions {
     any to in 0..@cluster.regions.size {
-      @outages.links(from, to) and from != to and not sender.is_done_with(to)
+      @outages.links(from, to) and from != to and not sender.owes_no_offer_to(to)
     }
   }
 
@@ -404,10 +402,10 @@ fn Simulation.has_offer_due(self) -> Bool {
   }
 }
 
-fn Simulation.has_bulletin_due(self) -> Bool {
+fn Simulation.has_bulletin_for_working_link(self) -> Bool {
   claim result == any from, sender in @cluster.regions {
     any to in 0..@cluster.regions.size {
-      @outages.links(from, to) and not sender.owes_nothing_to(to)
+      @outages.links(from, to) and not sender.owes_no_bulletin_to(to)
     }
   }
 

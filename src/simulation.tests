@@ -10,7 +10,7 @@ test "a held-back score gets through whatever the network does" (faults: Faults,
   simulation.run_round()
   simulation.remove(2, :disqualify(cheat))
   simulation.settle()
-  expect simulation.cluster.is_settled()
+  expect not simulation.cluster.has_offer_for_any_link()
   expect simulation.tops() == [[hidden], [hidden], [hidden]]
 }
 
@@ -21,7 +21,7 @@ test "a stopped region sends and hears nothing, and catches up when it restarts"
   simulation.stop(0)
   simulation.run_round()
   simulation.settle()
-  expect not simulation.cluster.is_settled()
+  expect simulation.cluster.has_offer_for_any_link()
   expect simulation.tops() == [[first], [second]]
 
   simulation.restart(0)
@@ -59,7 +59,7 @@ test "a message outlives its sender, but is lost at a stopped region or a cut li
   simulation.faults = Faults {}
   simulation.run_round()
   expect simulation.tops()[1].has(score) == arrives
-  expect simulation.cluster.in_flight.is_empty() and not simulation.cluster.is_settled()
+  expect simulation.cluster.in_flight.is_empty() and simulation.cluster.has_offer_for_any_link()
 }
 
 test "each fault does what it's named for" {
@@ -147,7 +147,7 @@ test "without faults, two rounds do all that can be done, whatever is down" (
     var calm = copy simulation
     calm.take_step(:round(Faults {}))
     calm.take_step(:round(Faults {}))
-    expect not calm.can_make_progress() and calm.cluster.in_flight.is_empty()
+    expect not calm.has_message_for_working_link() and calm.cluster.in_flight.is_empty()
   }
 }
 
@@ -200,7 +200,7 @@ test "disqualifying every held-back score adds nothing to the traffic" (
   plain.settle()
   var voided = copy plain
   for score in plain.held_back_scores() { voided.remove(score.region, :disqualify(score)) }
-  expect not voided.can_make_progress()
+  expect not voided.has_message_for_working_link()
 
   plain.restart_all()
   plain.settle()

@@ -5,7 +5,7 @@
 part of cluster
 
 proof fn Cluster.shows_true_list(self, truth: [Score], id: Size) {
-  require @has_settled(), is_top_list(truth, @top_size, @history), id < @regions.size
+  require @owes_no_offer_on_any_link(), is_top_list(truth, @top_size, @history), id < @regions.size
   claim @regions[id].top_list() == truth
 
   @all_know_first(truth, truth.size)
@@ -21,7 +21,9 @@ proof fn Cluster.shows_true_list(self, truth: [Score], id: Size) {
 }
 
 proof fn Cluster.all_know_first(self, truth: [Score], count: Int) {
-  require @has_settled(), is_top_list(truth, @top_size, @history), 0 <= count <= truth.size
+  require @owes_no_offer_on_any_link(),
+    is_top_list(truth, @top_size, @history),
+    0 <= count <= truth.size
   claim every region in @regions {
     every i in 0..count { region.knows(:score(truth[i])) }
   }
@@ -37,16 +39,16 @@ proof fn Cluster.all_know_first(self, truth: [Score], count: Int) {
 }
 
 proof fn Cluster.has_shared(self, score: Score, peer: Size) {
-  require @has_settled(), peer < @regions.size, @history.has(:score(score))
+  require @owes_no_offer_on_any_link(), peer < @regions.size, @history.has(:score(score))
   require score.region < @regions.size, @regions[score.region].top_list().has(score)
   claim @regions[peer].knows(:score(score))
 
-  if peer != score.region { prove @regions[score.region].is_done_with(peer) }
+  if peer != score.region { prove @regions[score.region].owes_no_offer_to(peer) }
 }
 
 // A region that knows how the true list starts has a list that starts the same way.
 proof fn Cluster.lists_what_it_knows(self, truth: [Score], id: Size, count: Int) {
-  require @has_settled(), is_top_list(truth, @top_size, @history), id < @regions.size
+  require @owes_no_offer_on_any_link(), is_top_list(truth, @top_size, @history), id < @regions.size
   require 0 <= count <= truth.size, every i in 0..count { @regions[id].knows(:score(truth[i])) }
   claim start_alike(@regions[id].top_list(), truth, count)
 
@@ -69,7 +71,7 @@ proof fn Cluster.lists_what_it_knows(self, truth: [Score], id: Size, count: Int)
 // Every removal has reached every region that it matters to, so each one is right about the scores
 // that it knows.
 proof fn Cluster.judges_rightly(self, id: Size, score: Score) {
-  require @has_settled(), id < @regions.size, @regions[id].knows(:score(score))
+  require @owes_no_offer_on_any_link(), id < @regions.size, @regions[id].knows(:score(score))
   claim is_valid(score, @regions[id].facts()) == is_valid(score, @history)
 
   @hides_nothing_from(id, score)

@@ -6,7 +6,7 @@ part of simulation
 
 spec fn has_offered(cluster: Cluster, from: Size, to: Size) -> Bool {
   sender = cluster.regions.get(from) else return false
-  from == to or sender.is_done_with(to) or any packet in cluster.in_flight {
+  from == to or sender.owes_no_offer_to(to) or any packet in cluster.in_flight {
     not packet.has_arrived
       and packet.message.from == from
       and packet.message.to == to

@@ -6,7 +6,9 @@
 part of cluster
 
 proof fn Cluster.group_shows(self, truth: [Score], held: [Fact], group: [Size], outages: Outages) {
-  require @relays, @has_settled_within(outages), outages.is_group(group, @regions.size)
+  require @relays,
+    @owes_no_message_on_working_links(outages),
+    outages.is_group(group, @regions.size)
   require @holds_just(group, held), is_top_list(truth, @top_size, held)
   claim every id in group { @regions[id].top_list() == truth }
 
@@ -62,7 +64,7 @@ proof fn Cluster.is_right_for_group(self, id: Size, group: [Size], held: [Fact])
 }
 
 proof fn Cluster.agree_along(self, order: [Size], count: Int, outages: Outages) {
-  require @relays, @has_settled_within(outages), outages.grows_by_links(order)
+  require @relays, @owes_no_message_on_working_links(outages), outages.grows_by_links(order)
   require 0 <= count <= order.size, every id in order { id < @regions.size }
   claim every i in 0..count { @agree(@regions[order[0]], @regions[order[i]]) }
 
@@ -81,8 +83,8 @@ proof fn Cluster.neighbors_agree(self, a: Size, b: Size) {
   require @relays,
     a < @regions.size,
     b < @regions.size,
-    @has_nothing_for(a, b),
-    @has_nothing_for(b, a)
+    @owes_no_message_on_link(a, b),
+    @owes_no_message_on_link(b, a)
   claim @agree(@regions[a], @regions[b])
 
   @has_passed_on(a, b)
@@ -101,7 +103,7 @@ proof fn Cluster.neighbors_agree(self, a: Size, b: Size) {
 }
 
 proof fn Cluster.has_passed_on(self, from: Size, to: Size) {
-  require @relays, from < @regions.size, to < @regions.size, @has_nothing_for(from, to)
+  require @relays, from < @regions.size, to < @regions.size, @owes_no_message_on_link(from, to)
   claim every removal: Removal {
     if @regions[from].knows(:removal(removal)) and not @is_kept(removal) {
       @regions[to].knows(:removal(removal))

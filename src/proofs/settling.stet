@@ -1,4 +1,4 @@
-// Why two complete exchanges are enough to settle.
+// Why two complete exchanges leave no offer owed, and so are enough to settle without relaying.
 //
 // The first spreads every removal. After that a region only learns scores, which can push its own
 // off its list but never lift one onto it. So the second exchange leaves it nothing more to offer.
