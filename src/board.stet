@@ -1,4 +1,5 @@
 // The leaderboard that follows from the facts that one region has learned.
+import ./proofs/lists { keeps_its_betters }
 import ./ranking { Ranking }
 import ./rules { accounts_for, beats, is_in_order, is_top_list, is_valid }
 import ./scores { Fact, Player, Removal, Score, TopSize }

@@ -2,6 +2,7 @@
 // message at any time, as often as it likes, or never.
 import bytes { Bytes }
 import ./outages { Outages }
+import ./proofs/lists { lists_are_equal, next_is_no_worse, start_alike, was_listed }
 import ./ranking { Ranking }
 import ./reference
 import ./region { Offer, Receipt, Region }

@@ -86,15 +86,3 @@ proof fn Cluster.has_heard_of(self, id: Size, removal: Removal) {
   claim @regions[id].knows(:removal(removal))
     == (is_public(:removal(removal), @regions) or @regions[id].has_kept(:removal(removal)))
 }
-
-spec fn start_alike(a: [Score], b: [Score], count: Int) -> Bool {
-  count <= a.size and count <= b.size and every i in 0..count { a[i] == b[i] }
-}
-
-// If two lists start alike, and one accounts for the other's next score, then its own next score is
-// at least as good.
-proof fn next_is_no_worse(a: [Score], b: [Score], size: Int, at: Int) {
-  require is_in_order(a), is_in_order(b), 0 <= at < a.size <= size
-  require start_alike(a, b, at), accounts_for(b, size, a[at])
-  claim at < b.size and not beats(a[at], b[at])
-}

@@ -136,18 +136,3 @@ proof fn Cluster.has_relayed(self, from: Size, to: Size, topic: Topic, at: Int) 
     has_original(@regions[to].disk.archive, fact, topic, at, @regions)
   }
 }
-
-// Two lists that each do right by the other's scores are the same list.
-proof fn lists_are_equal(a: [Score], b: [Score], size: Int, done: Int) {
-  require is_in_order(a), is_in_order(b), a.size <= size, b.size <= size
-  require every score in a { accounts_for(b, size, score) }
-  require every score in b { accounts_for(a, size, score) }
-  require done >= 0, start_alike(a, b, done)
-  claim a == b
-  decreases a.size - done
-
-  // Each list's next score is at least as good as the other's, so they're the same score.
-  if done < a.size { next_is_no_worse(a, b, size, done) }
-  if done < b.size { next_is_no_worse(b, a, size, done) }  // This is the other way round.
-  if done < b.size { lists_are_equal(a, b, size, done + 1) }
-}

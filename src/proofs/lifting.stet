@@ -36,21 +36,6 @@ proof fn Board.rose_one_place_at_most(self, earlier: Board, removal: Removal, pl
   keeps_its_betters(then, now, removal.player(), was, place)
 }
 
-// All the scores that were above this one still are, apart from the player's.
-proof fn keeps_its_betters(then: [Score], now: [Score], player: Player, was: Int, place: Int) {
-  require is_in_order(then), is_in_order(now)
-  require every score in then { score.player == player or now.has(score) }
-  require 0 <= was < then.size, 0 <= place < now.size, then[was] == now[place]
-  claim was <= place or (was == place + 1 and then[..was].any(score => score.player == player))
-  decreases was
-
-  if was == 0 { return }
-  above = if then[was - 1].player == player { was - 2 } else { was - 1 }
-  if above >= 0 and now.find(then[above]) is some(higher) {
-    keeps_its_betters(then, now, player, above, higher)
-  }
-}
-
 proof fn Board.was_second_best(self, earlier: Board, removal: Removal, score: Score) {
   require @learned == earlier.learned + [Fact.removal(removal)]
   require @bests.has(score), not earlier.bests.has(score)

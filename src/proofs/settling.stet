@@ -27,19 +27,3 @@ proof fn Cluster.lists_nothing_new(self, earlier: Cluster, id: Size, score: Scor
     was_listed(then.top_list(), now.top_list(), @top_size, at)
   }
 }
-
-// If a later list accounts for all of an earlier one, then a score on it can't have been left off
-// the earlier one for being too low.
-proof fn was_listed(earlier: [Score], later: [Score], size: Int, at: Int) {
-  require is_in_order(earlier), is_in_order(later), 0 <= at < later.size <= size
-  require accounts_for(earlier, size, later[at])
-  require every entry in earlier { accounts_for(later, size, entry) }
-  claim earlier.has(later[at])
-
-  // Otherwise more players would have beaten it than there are places above it.
-  if earlier.size == size and earlier.all(entry => beats(entry, later[at])) {
-    above = later[..at].map(entry => entry.player)
-    prove every entry in earlier { above.has(entry.player) }
-    pigeonhole(earlier, entry => entry.player, above)
-  }
-}
