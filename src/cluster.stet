@@ -14,7 +14,8 @@ import ./rules { accounts_for, beats, is_in_order, is_top_list, is_valid }
 import ./scores { Fact, Player, Removal, Score, TopSize }
 
 part cluster/guarantees, cluster/invariants, cluster/messages, cluster/owed
-part proofs/agreement, proofs/filing, proofs/groups, proofs/keeping, proofs/settling
+part proofs/agreement, proofs/filing, proofs/groups, proofs/keeping
+part proofs/messaging, proofs/settling
 
 pub type Cluster {
   pub readonly top_size: TopSize,

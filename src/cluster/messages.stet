@@ -41,46 +41,36 @@ pub fn Cluster.send_offers(edit self, from: Size) -> List<Message> {
   claim @in_flight == old @in_flight + result.map(message => Packet { message })
 
   offers = @regions[from].send_offers()
-  prove every packet in @in_flight { is_truthful(packet.message, @regions) } by {
-    stays_truthful(old @regions, @regions)
+  proof offers_truthfully(old self, @regions, from, offers)
+  sent = offer_messages(from, offers)
+  @in_flight.append(sent.map(message => Packet { message }))
+  sent
+}
+
+// The offers are by peer.
+fn offer_messages(from: Size, take offers: List<Offer?>) -> List<Message> {
+  claim every to, made in old offers {
+    if made is some(offer) { result.has(Message { from, to, body: :offer(offer) }) }
   }
 
-  prove every score in @regions[from].top_list() {
-    if score.region == from {
-      @regions[from].has_recorded(score) and @regions[from].has_disclosed(score)
-    }
-  } by {
-    @regions[from].is_right()
+  claim every message in result {
+    message.from == from
+      and message.body is :offer(offer)
+      and (old offers).get(message.to) is some(some(made))
+      and made == offer
   }
 
-  prove every to in 0..@regions.size {
-    has_removals(@regions[to], @regions[from], @regions[from].confirmed[to].removal_count)
-  }
-
-  spec due = offers
-  prove every score: Score {
-    if @regions[from].has_disclosed(score) and not (old @regions)[from].has_disclosed(score) {
-      every to, made in due {
-        to == from or (made is some(offer) and offer.scores.has(score))
-      }
-    }
-  } by {
-    (old self).confirms_only_disclosed(from)
+  claim every j in 0..result.size {
+    every i in 0..j { result[i].to != result[j].to }
   }
 
   var sent = List<Message>()
   for to, made in take offers {
-    invariant every peer in 0..to {
-      if due[peer] is some(offer) { sent.has(Message { from, to: peer, body: :offer(offer) }) }
-    }
-
     invariant every message in sent { message.to < to }
-    invariant every message in sent { is_truthful(message, @regions) }
 
     if made is some(offer) { sent.push(Message { from, to, body: :offer(offer) }) }
   }
 
-  @in_flight.append(sent.map(message => Packet { message }))
   sent
 }
 
@@ -200,21 +190,7 @@ pub fn Cluster.deliver(edit self, index: Size) -> Message? {
     }
   }
 
-  prove every fact: Fact {
-    if @regions[message.to].knows(fact) { receiver.knows(fact) or message.has(fact) }
-  }
-
-  prove every fact: Fact {
-    if message.has(fact) and not @relays { @regions[message.from].is_source_of(fact) }
-  }
-
-  proof files_message(message, old @regions, @regions[message.to])
-  prove if @relays { has_filed_all(@regions[message.to]) }
-  prove every region in @regions { knows_no_secret(region, @regions) } by {
-    brings_only_public_facts(message, old @regions)
-    stays_public(old @regions, @regions)
-  }
-
+  proof delivers_faithfully(old self, @regions, message)
   reply = Message { from: message.to, to: message.from, body }
   @in_flight.push(Packet { message: reply })
   reply

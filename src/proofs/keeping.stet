@@ -32,17 +32,6 @@ proof fn stays_public(earlier: [Region], now: [Region]) {
   }
 }
 
-proof fn stays_truthful(earlier: [Region], now: [Region]) {
-  require now.size == earlier.size
-  require every id, region in now {
-    region.follows(earlier[id]) and region.has_only_sent_since(earlier[id])
-  }
-
-  claim every message: Message {
-    if is_truthful(message, earlier) { is_truthful(message, now) }
-  }
-}
-
 // A list doesn't change if no score has become valid, and all of its own still are.
 proof fn list_stays(earlier: Region, now: Region) {
   require now.top_size == earlier.top_size
@@ -59,17 +48,4 @@ proof fn list_stays(earlier: Region, now: Region) {
   earlier.is_right()
   now.is_right()  // So each list does right by the other's scores.
   lists_are_equal(now.top_list(), earlier.top_list(), now.top_size, 0)
-}
-
-proof fn Cluster.confirms_only_disclosed(self, id: Size) {
-  require id < @regions.size
-
-  spec home = @regions[id]
-  claim every peer, confirmed in home.confirmed {
-    every score: Score {
-      if peer != id and home.has_recorded(score) and confirmed.serials.has(score.serial) {
-        home.has_disclosed(score)
-      }
-    }
-  }
 }
