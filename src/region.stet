@@ -36,7 +36,7 @@ pub type Region {
   pub readonly disk: Disk,
   pub readonly confirmed: List<Confirmed>,  // By peer.
   pub readonly ledger: Ledger,
-  board: Board,
+  pub readonly board: Board,
 }
   // All that it knows is on its disk.
   claim every fact: Fact { @knows(fact) == @disk.has(fact) }
@@ -135,19 +135,12 @@ pub fn Region.remove(edit self, removal: Removal) {
   @board.learn(:removal(removal))
 }
 
-fn Region.is_held_back(self, score: Score) -> Bool {
+pub fn Region.is_held_back(self, score: Score) -> Bool {
   claim result == @holds_back(score)
 
   @disk.scores.get(score.serial) == score
     and not @disk.disclosed.has(score)
     and not @board.lists(score, @top_size)
-}
-
-// The scores that it's holding back, and that this removal might lift onto its list.
-pub fn Region.could_release(self, removal: Removal) -> List<Score> {
-  claim every score: Score { result.has(score) == @might_release(score, removal) }
-
-  @board.next_in_line(removal.player(), @top_size).filter(score => @is_held_back(score))
 }
 
 // Loses everything in memory, and starts again from the disk.
@@ -221,10 +214,6 @@ pub spec fn Region.should_keep(self, removal: Removal) -> Bool {
   removal is :disqualify(score) and @holds_back(score)
 }
 
-pub spec fn Region.might_release(self, score: Score, removal: Removal) -> Bool {
-  @holds_back(score) and @board.is_next_in_line(score, removal.player(), @top_size)
-}
-
 pub spec fn Region.has_kept(self, fact: Fact) -> Bool { is_among(fact, @disk.kept, []) }
 
 // True if the score was recorded here, or the removal was decided here and is for sending.
@@ -276,13 +265,4 @@ pub proof fn Region.is_right(self) {
   claim is_top_list(@top_list(), @top_size, @facts())
 
   @board.is_right(@top_size)
-}
-
-pub proof fn Region.releases_only_next_in_line(self, earlier: Region, removal: Removal) {
-  require @follows(earlier), @facts() == earlier.facts() + [Fact.removal(removal)]
-  claim every score in @top_list() {
-    if earlier.holds_back(score) { earlier.might_release(score, removal) }
-  }
-
-  @board.lifts_only_next_in_line(earlier.board, removal, @top_size)
 }

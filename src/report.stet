@@ -135,7 +135,7 @@ fn traffic_saved(simulation: Simulation) -> Text {
 
   comparison
     + "Scores: {recorded.with_commas()} recorded, {used.shared.size.with_commas()} shared, "
-    + "{used.released.with_commas()} of those released after being held back.\n"
+    + "{used.releases.count.with_commas()} of those released after being held back.\n"
     + "Messages: {used.messages.with_commas()} sent, {used.lost.with_commas()} lost. "
     + "Restarts: {simulation.restarts.with_commas()}.\n"
 }

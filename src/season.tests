@@ -44,5 +44,5 @@ test "a season does all that was planned, and ends with the right lists" (
 
 test "most scores never leave their region, and some are released" {
   traffic = run(Plan { scores: 5000, seed: each(1..=3) }).traffic
-  expect traffic.shared.size < 500 and traffic.released > 0 and traffic.lost > 0
+  expect traffic.shared.size < 500 and traffic.releases.count > 0 and traffic.lost > 0
 }

@@ -4,6 +4,7 @@ import random
 import ./cluster { Cluster, Message, Packet }
 import ./outages { Outages }
 import ./ranking { Ranking }
+import ./releases { lifts_no_others }
 import ./scores { Fact, Player, Removal, Score, TopSize }
 import ./traffic { Traffic }
 
@@ -157,19 +158,19 @@ pub fn Simulation.remove(edit self, region: Size, removal: Removal) {
   claim @cluster.history == old @cluster.history + [Fact.removal(removal)]
   claim @cluster.regions[region].knows(:removal(removal))
 
-  // The traffic takes note of each held-back score that this lifts, and only of held-back ones.
+  // Each held-back score that this lifts is noted, and no score is unless it was held back.
   spec was = (old @cluster).regions[region]
   claim every score in @cluster.regions[region].top_list() {
-    if was.holds_back(score) { @traffic.seen_held_back.has(score) }
+    if was.holds_back(score) { @traffic.releases.noted_next_in_line.has(score) }
   }
 
-  claim every score in @traffic.seen_held_back {
-    was.holds_back(score) or (old @traffic).seen_held_back.has(score)
+  claim every score in @traffic.releases.noted_next_in_line {
+    was.holds_back(score) or (old @traffic).releases.noted_next_in_line.has(score)
   }
 
-  @traffic.note_held_back(@cluster.regions[region].could_release(removal))
+  @traffic.releases.note_before_removal(@cluster.regions[region], removal)
   @cluster.remove(region, removal)
-  proof @cluster.regions[region].releases_only_next_in_line(was, removal)
+  proof lifts_no_others(was, removal, @cluster.regions[region])
 }
 
 pub fn Simulation.stop(edit self, region: Size) {
@@ -286,7 +287,7 @@ fn Simulation.send_offers(edit self, from: Size) {
   claim has_offered_to_all(@cluster, from)
 
   for message in @cluster.send_offers(from) { @traffic.note_sent(message) }
-  @traffic.note_offers_done(from, recorded: @cluster.regions[from].disk.scores.size)
+  @traffic.releases.note_before_deliveries(@cluster.regions[from])
 }
 
 fn Simulation.send_all_bulletins(edit self) {

@@ -255,6 +255,7 @@ test "a shared score counts as released exactly if it was ever seen to be held b
       held_back.extend(unsent.filter(score => not region.top().has(score)))
     }
 
-    expect simulation.traffic.released == simulation.traffic.shared.intersection(held_back).size
+    expect simulation.traffic.releases.count
+      == simulation.traffic.shared.intersection(held_back).size
   }
 }

@@ -2,6 +2,7 @@
 import bytes
 import ./cluster { Message }
 import ./region { Offer }
+import ./releases { Releases }
 import ./scores { Fact, Score }
 
 // A score or a removal counts once for each peer that it's sent to, and again for each resend.
@@ -12,11 +13,7 @@ pub type Traffic {
   pub readonly messages: Int = 0,
   pub readonly lost: Int = 0,
   pub readonly shared: Set<Score> = Set(),  // The scores that have ever been sent.
-  pub readonly released: Int = 0,           // How many of those had been held back.
-  // By region, how many scores it had recorded when it last made its offers.
-  considered: Map<Size, Size> = Map(),
-  // Scores that were seen to be held back between two rounds.
-  pub readonly seen_held_back: Set<Score> = Set(),
+  pub releases: Releases = Releases.new(),  // How many of those had been held back.
 }
 
 pub fn Traffic.new() -> Traffic { Traffic {} }
@@ -45,24 +42,10 @@ pub fn Traffic.note_sent(edit self, message: Message) {
 
 fn Traffic.note_score(edit self, score: Score) {
   @sent.scores += 1
-  if @shared.add(score) and @was_held_back(score) { @released += 1 }
+  if @shared.add(score) { @releases.count_first_send(score) }
 }
 
 pub fn Traffic.note_lost(edit self) { @lost += 1 }
-
-pub fn Traffic.note_offers_done(edit self, region: Size, recorded: Size) {
-  @considered[region] = recorded
-}
-
-pub fn Traffic.note_held_back(edit self, scores: [Score]) { @seen_held_back.extend(scores) }
-
-// Asked when a score is first sent. Only a removal can lift a held-back score onto its region's
-// list. If that came in a message, the score had sat out that round's offers. Otherwise the region
-// gave the removal itself, and the score was noted just before.
-fn Traffic.was_held_back(self, score: Score) -> Bool {
-  @seen_held_back.has(score)
-    or (@considered.get(score.region) is some(count) and score.serial < count)
-}
 
 // The cheapest way to copy everything: each fact goes to each other region once, all in one batch,
 // with no receipts or resends.

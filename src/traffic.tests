@@ -8,12 +8,12 @@ test "only a score that was held back counts as released" {
   hidden = simulation.record(0, bob, 20, time: 1)
   _ = simulation.record(0, cy, 10, time: 2)
   simulation.settle()
-  expect simulation.traffic.shared == Set.of([cheat]) and simulation.traffic.released == 0
+  expect simulation.traffic.shared == Set.of([cheat]) and simulation.traffic.releases.count == 0
 
   simulation.remove(1, :disqualify(cheat))
   simulation.settle()
   traffic = simulation.traffic
-  expect traffic.shared == Set.of([cheat, hidden]) and traffic.released == 1
+  expect traffic.shared == Set.of([cheat, hidden]) and traffic.releases.count == 1
   expect (traffic.sent.scores, traffic.sent.removals) == (4, 2)
   expect (traffic.messages, traffic.lost) == (12, 0)
 }
@@ -27,7 +27,8 @@ test "a lost message and its resend both count" {
   simulation.mend(0, 1)
   simulation.settle()
   traffic = simulation.traffic
-  expect (traffic.sent.scores, traffic.messages, traffic.lost, traffic.released) == (2, 3, 1, 0)
+  expect (traffic.sent.scores, traffic.messages, traffic.lost, traffic.releases.count)
+    == (2, 3, 1, 0)
   expect traffic.sent.bytes > 2 * one_offer > 0
 }
 
@@ -85,5 +86,5 @@ test "relayed news counts as any other does, and a question only as a message an
   simulation.settle()
   relayed = simulation.traffic
   expect (relayed.sent.scores, relayed.sent.removals, relayed.messages) == (3, 3, 7)
-  expect relayed.shared == Set.of([score]) and relayed.released == 0
+  expect relayed.shared == Set.of([score]) and relayed.releases.count == 0
 }
