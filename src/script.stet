@@ -1,5 +1,5 @@
 // Plays a written scenario, which has one instruction on each line. README.md lists them.
-import ./ranking { Ranking }
+import ./candidates { Candidates, is_candidate, is_first_to_go }
 import ./referee { Referee }
 import ./report
 import ./scores { Fact, Player, Score, TopSize }
@@ -15,21 +15,12 @@ type Stage {
   referee: Referee = Referee.new(),
   regions: Set<Text>,  // A name's position is its id, here and for players.
   players: Set<Text> = Set(),
-  // The scores that no line has disqualified, by region, player and points. Those tie, so the best
-  // of them is the oldest.
-  standing: Map<(Size, Player, Int), Ranking> = Map(),
+  candidates: Candidates,
   brief: Bool,
   shown: List<Text> = [],
 }
-  claim every score: Score {
-    is_standing(score, @history())
-      == (@standing.get(key_of(score)) is some(scores) and scores.has(score))
-  }
-  claim every key, scores in @standing {
-    every score: Score {
-      if scores.has(score) { key_of(score) == key }
-    }
-  }
+  claim every score: Score { @candidates.has(score) == is_candidate(score, @history()) }
+  claim @candidates.region_count == @simulation.cluster.regions.size
   claim every score: Score {
     if @history().has(:removal(:disqualify(score))) { @history().has(:score(score)) }
   }
@@ -38,8 +29,6 @@ type Stage {
   claim every method {
     identical(@regions, old @regions) and (old @players.keys()).is_prefix_of(@players.keys())
   }
-
-fn key_of(score: Score) -> (Size, Player, Int) { (score.region, score.player, score.points) }
 
 spec fn Stage.history(self) -> [Fact] { @simulation.cluster.history }
 
@@ -60,24 +49,6 @@ spec fn Stage.means(self, line: Line, fact: Fact, earlier: [Fact]) -> Bool {
     }
     (["remove", _, player], :removal(:remove_player(removed))) => @is_named(removed, player)
     else => false
-  }
-}
-
-spec fn is_standing(score: Score, facts: [Fact]) -> Bool {
-  facts.has(:score(score)) and not facts.has(:removal(:disqualify(score)))
-}
-
-// Of a player's equal scores, a region disqualifies its own before any other's, and otherwise the
-// older one.
-spec fn is_first_to_go(score: Score, region: Size, facts: [Fact]) -> Bool {
-  is_standing(score, facts) and every other: Score {
-    if is_standing(other, facts) and (other.player, other.points) == (score.player, score.points) {
-      if (score.region == region) == (other.region == region) {
-        score.time <= other.time
-      } else {
-        score.region == region
-      }
-    }
   }
 }
 
@@ -118,7 +89,8 @@ fn perform_all(
 ) -> Stage {
   claim if succeeds { result.has_played(instructions) }
 
-  var stage = Stage { simulation: Simulation(regions.size, top_size, seed, relays), regions, brief }
+  simulation = Simulation(regions.size, top_size, seed, relays)
+  var stage = Stage { simulation, candidates: Candidates(regions.size), regions, brief }
   for at, line in instructions {
     invariant stage.has_played(instructions[..at])
 
@@ -187,7 +159,7 @@ fn Stage.perform(edit self, line: Line) {
 
 fn Stage.record(edit self, region: Size, player: Player, points: Int, time: Int) {
   score = @simulation.record(region, player, points, time)
-  @standing.get_or_insert(key_of(score), Ranking.new()).add(score)
+  @candidates.add(score)
 }
 
 fn Stage.disqualify(edit self, region: Size, name: Str, points: Int) {
@@ -200,52 +172,10 @@ fn Stage.disqualify(edit self, region: Size, name: Str, points: Int) {
   }
 
   player = @player(name)
-  score = @oldest_in(region, player, points)
-    else @oldest_anywhere(player, points)
+  score = @candidates.choose(region, player, points)
     else fail Mistake { message: "{name} has no score of {points} left to disqualify" }
-  @standing[key_of(score)].remove(score)
+  @candidates.remove(score)
   @simulation.remove(region, :disqualify(score))
-}
-
-spec fn Stage.could_void(self, score: Score, player: Player, points: Int) -> Bool {
-  (score.player, score.points) == (player, points) and is_standing(score, @history())
-}
-
-fn Stage.oldest_in(self, region: Size, player: Player, points: Int) -> Score? {
-  claim if result is some(oldest) {
-    @could_void(oldest, player, points) and oldest.region == region
-  }
-
-  claim every score: Score {
-    if @could_void(score, player, points) and score.region == region {
-      result is some(oldest) and oldest.time <= score.time
-    }
-  }
-
-  scores = try @standing.get((region, player, points))
-  scores.best()
-}
-
-fn Stage.oldest_anywhere(self, player: Player, points: Int) -> Score? {
-  claim if result is some(oldest) { @could_void(oldest, player, points) }
-  claim every score: Score {
-    if @could_void(score, player, points) { result is some(oldest) and oldest.time <= score.time }
-  }
-
-  var oldest: Score? = none
-  for region in 0..@simulation.cluster.regions.size {
-    invariant every score: Score {
-      if @could_void(score, player, points) and score.region < region {
-        oldest is some(found) and found.time <= score.time
-      }
-    }
-
-    score = @oldest_in(region, player, points) else continue
-    if oldest is some(other) and other.time <= score.time { continue }
-    oldest = score
-  }
-
-  oldest
 }
 
 fn Stage.show(edit self, title: Str) {
