@@ -2,6 +2,7 @@
 import cli
 import io
 import system
+import ./lines { ScriptError }
 import ./reference
 import ./report
 import ./script
@@ -44,7 +45,7 @@ fn main() -> u8 {
     :simulate(plan) => simulate_season(plan)
     :play(scenario) => play_scenario(scenario) catch e {
       return match e {
-        script.ScriptError(error) => report_error(1, "line {error.line_number}: {error.message}")
+        ScriptError(error) => report_error(1, "line {error.line_number}: {error.message}")
         NotText(_) => report_error(2, "the scenario isn't UTF-8 text")
         io.Error(error) => report_error(2, "{error}")
       }

@@ -1,14 +1,11 @@
 // Plays a written scenario, which has one instruction on each line. README.md lists them.
+// lines.stet reads the lines, and candidates.stet chooses the score that a `disqualify` takes.
 import ./candidates { Candidates, is_candidate, is_first_to_go }
+import ./lines { Line, Mistake, Script, read_percent, read_points, read_script }
 import ./referee { Referee }
 import ./report
-import ./scores { Fact, Player, Score, TopSize }
-import ./simulation { Percent, RegionCount, Simulation }
-
-pub data ScriptError { line_number: Int, message: Text }
-
-data Mistake { message: Text }
-data Line { number: Int, words: List<Str> }
+import ./scores { Fact, Player, Score }
+import ./simulation { Simulation }
 
 type Stage {
   simulation: Simulation,
@@ -30,65 +27,17 @@ type Stage {
     identical(@regions, old @regions) and (old @players.keys()).is_prefix_of(@players.keys())
   }
 
-spec fn Stage.history(self) -> [Fact] { @simulation.cluster.history }
-
-spec fn Line.gives_a_fact(self) -> Bool { @words is ["score" | "disqualify" | "remove", ..] }
-
-// True if the fact is the one that the line describes, coming after these earlier ones.
-spec fn Stage.means(self, line: Line, fact: Fact, earlier: [Fact]) -> Bool {
-  match (line.words, fact) {
-    (["score", region, player, points], :score(score)) => @is_named(score.player, player)
-      and parsed_int(points) == score.points
-      and @regions.keys().get(score.region) == region
-      and score.time == line.number
-    (["disqualify", region, player, points], :removal(:disqualify(score))) => {
-      id = @regions.position(region) else return false
-      @is_named(score.player, player)
-        and parsed_int(points) == score.points
-        and is_first_to_go(score, id, earlier)
-    }
-    (["remove", _, player], :removal(:remove_player(removed))) => @is_named(removed, player)
-    else => false
-  }
-}
-
-spec fn Stage.is_named(self, player: Player, name: Str) -> Bool {
-  @players.keys().get(Int(player)) == name
-}
-
-// The history has one fact for each line that gives one, in the same order, and no others.
-spec fn Stage.has_played(self, instructions: [Line]) -> Bool {
-  given = instructions.filter(line => line.gives_a_fact())
-  given.size == @history().size
-    and every i, line in given { @means(line, @history()[i], @history()[..i]) }
-}
-
 // Returns what the scenario shows, followed by the final lists and, unless it's brief, the traffic.
-pub fn play(script: Str, seed: Int, relays: Bool = false, brief: Bool = false) -> Text {
-  var lines = List<Line>()
-  for index, text in script.lines() {
-    words = words_before_comment(text)
-    if not words.is_empty() { lines.push(Line { number: index + 1, words }) }
-  }
-
-  end = Line { number: script.lines().size + 1, words: [] }
-  regions = read_regions(lines.get(0) else end)
-  top_size = read_top_size(lines.get(1) else end)
-  var stage = perform_all(regions, top_size, lines[2..], seed, relays, brief)
+pub fn play(text: Str, seed: Int, relays: Bool = false, brief: Bool = false) -> Text {
+  var stage = perform_all(read_script(text), seed, relays, brief)
   stage.show("At the end")
   stage.shown.join("\n") + report.ending(stage.simulation, brief)
 }
 
-fn perform_all(
-  take regions: Set<Text>,
-  top_size: TopSize,
-  instructions: [Line],
-  seed: Int,
-  relays: Bool,
-  brief: Bool,
-) -> Stage {
-  claim if succeeds { result.has_played(instructions) }
+fn perform_all(script: Script, seed: Int, relays: Bool, brief: Bool) -> Stage {
+  claim if succeeds { result.has_played(script.instructions) }
 
+  Script { regions, top_size, instructions } = script
   simulation = Simulation(regions.size, top_size, seed, relays)
   var stage = Stage { simulation, candidates: Candidates(regions.size), regions, brief }
   for at, line in instructions {
@@ -100,41 +49,14 @@ fn perform_all(
   stage
 }
 
-// Only a word that begins with # starts a comment, since a player may be called ann#42.
-fn words_before_comment(text: Str) -> List<Str> {
-  var words = text.words().list()
-  if words.find_where(word => word.starts_with("#")) is some(comment) { words.truncate(comment) }
-  words
-}
-
-fn Line.error(self, message: Str) -> ScriptError { ScriptError { line_number: @number, message } }
-
-fn read_regions(line: Line) -> Set<Text> {
-  if line.words is not ["regions", ..] or RegionCount.of(line.words.size - 1) is none {
-    fail line.error("expected `regions` and from 1 to 1,000 names")
-  }
-
-  var regions = Set<Text>()
-  for name in line.words[1..] {
-    if not regions.add(name) { fail line.error("there are two regions named {name}") }
-  }
-
-  regions
-}
-
-fn read_top_size(line: Line) -> TopSize {
-  if line.words is ["top", word] and word.to_int() is some(size) and size >= 1 { return size }
-  fail line.error("expected `top` and a number of places, from 1 up")
-}
-
 fn Stage.perform(edit self, line: Line) {
-  claim if succeeds and line.gives_a_fact() {
+  claim if succeeds and gives_a_fact(line) {
     @history().last() is some(fact)
       and @history() == (old self).history() + [fact]
       and @means(line, fact, (old self).history())
   }
 
-  claim if not line.gives_a_fact() { @history() == (old self).history() }
+  claim if not gives_a_fact(line) { @history() == (old self).history() }
 
   match line.words {
     ["score", region, player, points] =>
@@ -207,11 +129,37 @@ fn Stage.running_region(self, name: Str) -> Size {
   region
 }
 
-fn read_points(word: Str) -> Int {
-  word.to_int() else fail Mistake { message: "expected a 64-bit whole number, but found {word}" }
+// The rest of this file defines the terms that the claims use.
+
+spec fn Stage.history(self) -> [Fact] { @simulation.cluster.history }
+
+// The history has one fact for each line that gives one, in the same order, and no others.
+spec fn Stage.has_played(self, instructions: [Line]) -> Bool {
+  given = instructions.filter(line => gives_a_fact(line))
+  given.size == @history().size
+    and every i, line in given { @means(line, @history()[i], @history()[..i]) }
 }
 
-fn read_percent(word: Str) -> Percent {
-  if word.to_int() is some(number) and Percent.of(number) is some(percent) { return percent }
-  fail Mistake { message: "expected a percentage from 0 to 99, but found {word}" }
+spec fn gives_a_fact(line: Line) -> Bool { line.words is ["score" | "disqualify" | "remove", ..] }
+
+// True if the fact is the one that the line describes, coming after these earlier ones.
+spec fn Stage.means(self, line: Line, fact: Fact, earlier: [Fact]) -> Bool {
+  match (line.words, fact) {
+    (["score", region, player, points], :score(score)) => @is_named(score.player, player)
+      and parsed_int(points) == score.points
+      and @regions.keys().get(score.region) == region
+      and score.time == line.number
+    (["disqualify", region, player, points], :removal(:disqualify(score))) => {
+      id = @regions.position(region) else return false
+      @is_named(score.player, player)
+        and parsed_int(points) == score.points
+        and is_first_to_go(score, id, earlier)
+    }
+    (["remove", _, player], :removal(:remove_player(removed))) => @is_named(removed, player)
+    else => false
+  }
+}
+
+spec fn Stage.is_named(self, player: Player, name: Str) -> Bool {
+  @players.keys().get(Int(player)) == name
 }

@@ -1,3 +1,5 @@
+import ./lines { ScriptError }
+
 // The lists that two regions end with, after these instructions.
 fn final_lists(instructions: [Str]) -> List<Text> {
   output = play("regions a b\ntop 2\n{instructions.join("\n")}", seed: 1)
