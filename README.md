@@ -135,7 +135,7 @@ Unless they say otherwise, these hold with or without relaying, for any number o
 - A scenario gives the simulation one score or removal for each `score`, `disqualify` and `remove` line, with that line's player and points. Splitting the lines into words and printing the lists are only tested.
 - A `disqualify` line never picks a score that an earlier line disqualified, or another region's while the named region has a matching one left. Apart from that, it picks the oldest.
 
-src/rules.stet defines a right list. "All valid scores" comes from src/reference.stet for a season and from src/referee.stet for a scenario, and neither shares any code with the regions. The claims are beside the code, mostly in src/region.stet, src/cluster.stet and src/simulation.stet, and the longer arguments are in src/proofs/.
+src/rules.stet defines a right list. "All valid scores" comes from src/reference.stet for a season and from src/tracker.stet for a scenario, and neither shares any code with the regions. The claims are beside the code, mostly in src/region.stet, src/cluster.stet and src/simulation.stet, and the longer arguments are in src/proofs/.
 
 ## What's only tested
 - That `settle` finishes when faults are on, which depends on the random numbers, or while a region or a link is down.

@@ -1,5 +1,14 @@
-// The leaderboard that one machine with every fact would show. Seasons, claims and tests judge the
-// regions by it, so it's kept plain, and shares none of their code.
+// The *expected list*: the one that a single machine with every fact would show. A report heads it
+// "all valid scores", and judges the regions' lists by it.
+//
+// Two modules work it out, and each is proved to meet the definition in rules.stet.
+// - This one sorts the whole history each time, and is kept plain so that it's easy to believe. It
+//   serves the theorems, the tests, and a season, which only shows its lists once.
+// - tracker.stet carries on from its last answer. It serves a scenario, where sorting everything
+//   again at each `show` would take minutes.
+//
+// Neither shares code with the other or with the regions, so that one slip can't change both a list
+// and the check on it.
 import ./rules { accounts_for, beats, is_in_order, is_top_list, is_valid }
 import ./scores { Fact, Player, Removal, Score, TopSize }
 

@@ -2,14 +2,14 @@
 // lines.stet reads the lines, and candidates.stet chooses the score that a `disqualify` takes.
 import ./candidates { Candidates, is_candidate, is_first_to_go }
 import ./lines { Line, Mistake, Script, read_percent, read_points, read_script }
-import ./referee { Referee }
 import ./report
 import ./scores { Fact, Player, Score }
 import ./simulation { Simulation }
+import ./tracker { Tracker }
 
 type Stage {
   simulation: Simulation,
-  referee: Referee = Referee.new(),
+  tracker: Tracker = Tracker.new(),
   regions: Set<Text>,  // A name's position is its id, here and for players.
   players: Set<Text> = Set(),
   candidates: Candidates,
@@ -21,7 +21,7 @@ type Stage {
   claim every score: Score {
     if @history().has(:removal(:disqualify(score))) { @history().has(:score(score)) }
   }
-  claim @referee.facts.is_prefix_of(@history())
+  claim @tracker.facts.is_prefix_of(@history())
   // A name keeps its id.
   claim every method {
     identical(@regions, old @regions) and (old @players.keys()).is_prefix_of(@players.keys())
@@ -101,7 +101,7 @@ fn Stage.disqualify(edit self, region: Size, name: Str, points: Int) {
 }
 
 fn Stage.show(edit self, title: Str) {
-  expected = @referee.top_list(@simulation.cluster.history, @simulation.cluster.top_size)
+  expected = @tracker.top_list(@simulation.cluster.history, @simulation.cluster.top_size)
   boards = report.leaderboards(
     @simulation,
     expected,

@@ -11,7 +11,7 @@ pub proof fn Cluster.agrees_once_settled(self) {
   prove every id in 0..@regions.size {
     @regions[id].top_list() == reference.top_list(@history, @top_size)
   } by {
-    @shows_true_list(reference.top_list(@history, @top_size), id)
+    @shows_expected_list(reference.top_list(@history, @top_size), id)
   }
 }
 

@@ -1,37 +1,40 @@
-// Why regions that have settled all show the list that every fact would give.
+// Why regions that have settled all show the expected list.
 //
-// Go down the true list. If every region knows its first n scores, then every region's list starts
-// with them. The next one's own region knows that one too, so lists it, and so has sent it to all.
+// Go down the expected list. If every region knows its first n scores, then every region's list
+// starts with them. The next one's own region knows that one too, so lists it, and so has sent it
+// to all.
 part of cluster
 
-proof fn Cluster.shows_true_list(self, truth: [Score], id: Size) {
-  require @owes_no_offer_on_any_link(), is_top_list(truth, @top_size, @history), id < @regions.size
-  claim @regions[id].top_list() == truth
+proof fn Cluster.shows_expected_list(self, expected: [Score], id: Size) {
+  require @owes_no_offer_on_any_link(),
+    is_top_list(expected, @top_size, @history),
+    id < @regions.size
+  claim @regions[id].top_list() == expected
 
-  @all_know_first(truth, truth.size)
-  @lists_what_it_knows(truth, id, truth.size)
+  @all_know_first(expected, expected.size)
+  @lists_what_it_knows(expected, id, expected.size)
   @regions[id].is_right()
   shown = @regions[id].top_list()
 
-  // A longer list would have a valid score that the true one doesn't account for.
-  if shown.size > truth.size {
-    @judges_rightly(id, shown[truth.size])
-    next_is_no_worse(shown, truth, @top_size, truth.size)
+  // A longer list would have a valid score that the expected one doesn't account for.
+  if shown.size > expected.size {
+    @judges_rightly(id, shown[expected.size])
+    next_is_no_worse(shown, expected, @top_size, expected.size)
   }
 }
 
-proof fn Cluster.all_know_first(self, truth: [Score], count: Int) {
+proof fn Cluster.all_know_first(self, expected: [Score], count: Int) {
   require @owes_no_offer_on_any_link(),
-    is_top_list(truth, @top_size, @history),
-    0 <= count <= truth.size
+    is_top_list(expected, @top_size, @history),
+    0 <= count <= expected.size
   claim every region in @regions {
-    every i in 0..count { region.knows(:score(truth[i])) }
+    every i in 0..count { region.knows(:score(expected[i])) }
   }
 
   if count > 0 {
-    @all_know_first(truth, count - 1)
-    score = truth[count - 1]
-    @lists_what_it_knows(truth, score.region, count)
+    @all_know_first(expected, count - 1)
+    score = expected[count - 1]
+    @lists_what_it_knows(expected, score.region, count)
     prove every peer in 0..@regions.size { @regions[peer].knows(:score(score)) } by {
       @has_shared(score, peer)
     }
@@ -46,25 +49,28 @@ proof fn Cluster.has_shared(self, score: Score, peer: Size) {
   if peer != score.region { prove @regions[score.region].owes_no_offer_to(peer) }
 }
 
-// A region that knows how the true list starts has a list that starts the same way.
-proof fn Cluster.lists_what_it_knows(self, truth: [Score], id: Size, count: Int) {
-  require @owes_no_offer_on_any_link(), is_top_list(truth, @top_size, @history), id < @regions.size
-  require 0 <= count <= truth.size, every i in 0..count { @regions[id].knows(:score(truth[i])) }
-  claim start_alike(@regions[id].top_list(), truth, count)
+// A region that knows how the expected list starts has a list that starts the same way.
+proof fn Cluster.lists_what_it_knows(self, expected: [Score], id: Size, count: Int) {
+  require @owes_no_offer_on_any_link(),
+    is_top_list(expected, @top_size, @history),
+    id < @regions.size
+  require 0 <= count <= expected.size,
+    every i in 0..count { @regions[id].knows(:score(expected[i])) }
+  claim start_alike(@regions[id].top_list(), expected, count)
 
   if count > 0 {
     at = count - 1
     shown = @regions[id].top_list()
-    @lists_what_it_knows(truth, id, at)
+    @lists_what_it_knows(expected, id, at)
     @regions[id].is_right()
 
-    // The region counts the true list's next score as valid, so its own next is at least as good.
-    @judges_rightly(id, truth[at])
-    next_is_no_worse(truth, shown, @top_size, at)
+    // The region counts the next expected score as valid, so its own next is at least as good.
+    @judges_rightly(id, expected[at])
+    next_is_no_worse(expected, shown, @top_size, at)
 
     // The same holds the other way round, so the two scores are equal.
     @judges_rightly(id, shown[at])
-    next_is_no_worse(shown, truth, @top_size, at)
+    next_is_no_worse(shown, expected, @top_size, at)
   }
 }
 

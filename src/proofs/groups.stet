@@ -5,12 +5,18 @@
 // score is held by some member, whose list does right by it, and that's everyone's list.
 part of cluster
 
-proof fn Cluster.group_shows(self, truth: [Score], held: [Fact], group: [Size], outages: Outages) {
+proof fn Cluster.group_shows(
+  self,
+  expected: [Score],
+  held: [Fact],
+  group: [Size],
+  outages: Outages,
+) {
   require @relays,
     @owes_no_message_on_working_links(outages),
     outages.is_group(group, @regions.size)
-  require @holds_just(group, held), is_top_list(truth, @top_size, held)
-  claim every id in group { @regions[id].top_list() == truth }
+  require @holds_just(group, held), is_top_list(expected, @top_size, held)
+  claim every id in group { @regions[id].top_list() == expected }
 
   prove every order: List<Size> {
     if outages.joins(group, order) { @all_agree(group) }
@@ -18,9 +24,9 @@ proof fn Cluster.group_shows(self, truth: [Score], held: [Fact], group: [Size], 
     @agree_along(order, order.size, outages)
   }
 
-  prove every id in group { @regions[id].top_list() == truth } by {
+  prove every id in group { @regions[id].top_list() == expected } by {
     @is_right_for_group(id, group, held)
-    lists_are_equal(@regions[id].top_list(), truth, @top_size, 0)
+    lists_are_equal(@regions[id].top_list(), expected, @top_size, 0)
   }
 }
 

@@ -1,11 +1,11 @@
-// Follows the list that all the valid scores give as a history grows, without starting again each
-// time. The regions are judged by it, so it shares none of their code, and works another way.
+// Tracks the expected list as a scenario's history grows, without starting again each time.
+// reference.stet gives the same list, and says why the two are kept apart.
 import ./rules { accounts_for, beats, is_in_order, is_top_list, is_valid }
 import ./scores { Fact, Player, Removal, Score, TopSize }
 
 // A score isn't looked at until it's the best contender left. Then it's listed, dropped for good if
 // it has been struck out, or put in reserve if its player is listed already.
-pub type Referee {
+pub type Tracker {
   contenders: Pile = Pile {},
   reserves: Map<Player, Pile> = Map(),
   removals: Set<Removal> = Set(),
@@ -47,14 +47,14 @@ spec fn is_waiting(score: Score, contenders: Pile, reserves: Map<Player, Pile>) 
   contenders.has(score) or (reserves.get(score.player) is some(pile) and pile.has(score))
 }
 
-pub fn Referee.new() -> Referee {
+pub fn Tracker.new() -> Tracker {
   claim result.facts.is_empty()
 
-  Referee {}
+  Tracker {}
 }
 
 // Each history has to carry on from the one before.
-pub fn Referee.top_list(edit self, history: [Fact], size: TopSize) -> List<Score> {
+pub fn Tracker.top_list(edit self, history: [Fact], size: TopSize) -> List<Score> {
   proved require @facts.is_prefix_of(history)
   claim is_top_list(result, size, history) and @facts == history
 
@@ -67,7 +67,7 @@ pub fn Referee.top_list(edit self, history: [Fact], size: TopSize) -> List<Score
   @pick(size)
 }
 
-fn Referee.read(edit self, fact: Fact) {
+fn Tracker.read(edit self, fact: Fact) {
   claim @facts == old @facts + [fact]
 
   @facts = proof_only(@facts + [fact])
@@ -78,7 +78,7 @@ fn Referee.read(edit self, fact: Fact) {
   }
 }
 
-fn Referee.pick(edit self, size: TopSize) -> List<Score> {
+fn Tracker.pick(edit self, size: TopSize) -> List<Score> {
   claim is_top_list(result, size, @facts) and @facts == old @facts
 
   var top = List<Score>(), listed = Set<Player>()
