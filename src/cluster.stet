@@ -6,7 +6,7 @@
 import bytes { Bytes }
 import ./outages { Outages }
 import ./proofs/lists { lists_are_equal, next_is_no_worse, start_alike, was_listed }
-import ./ranking { Ranking }
+import ./ranking { list_passes }
 import ./reference
 import ./region { Offer, Receipt, Region }
 import ./relay { Archive, Holding, Parcel, Topic, topic_of }
@@ -177,7 +177,8 @@ pub spec fn Cluster.continues(self, earlier: Cluster) -> Bool {
     }
 }
 
-// Each region goes through its list once for its offers, and once more for any bulletins.
+// The limit on `list_passes`. Each region goes through its list once for its offers, and once more
+// for any bulletins.
 pub spec fn Cluster.passes_per_round(self) -> Int {
   if @relays { 2 * @regions.size } else { @regions.size }
 }

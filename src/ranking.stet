@@ -141,7 +141,14 @@ pub fn Ranking.at(self, place: Int) -> Score? {
   none
 }
 
-// The best scores, in order.
+// How many times the function whose claim this is in goes through a region's whole list.
+//
+// A list can have 100,000 places, so doing that for each peer or each removal takes minutes.
+// `Ranking.top` is the only way to do it, so the claims that limit a round's work count its calls.
+// If you add another way, count that here too, or those claims will pass and say nothing of it.
+pub spec fn list_passes() -> Int { Ranking.top.calls.size }
+
+// The best scores, in order. The limits on speed depend on this: see `list_passes`.
 pub fn Ranking.top(self, size: TopSize) -> List<Score> {
   claim result == @in_order().first_items(size)
 

@@ -1,7 +1,7 @@
 // Makes up a season of play, with its removals and outages, and runs it until exchanges settle.
 import cli
 import random
-import ./ranking { Ranking }
+import ./ranking { list_passes }
 import ./scores { Player, Score, TopSize }
 import ./simulation { Faults, Percent, RegionCount, Simulation }
 
@@ -67,7 +67,7 @@ pub fn run(plan: Plan) -> Simulation {
 
 fn Season.play_round(edit self, round: Int) {
   // A list can be long, so only the exchange goes through it, however much else happens.
-  claim Ranking.top.calls.size <= @simulation.cluster.passes_per_round()
+  claim list_passes() <= @simulation.cluster.passes_per_round()
 
   @end_outages(round)
   for _ in 0..@share(@plan.restarts, round) { @start_outage(round) }

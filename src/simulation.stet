@@ -3,7 +3,7 @@
 import random
 import ./cluster { Cluster, Message, Packet }
 import ./outages { Outages }
-import ./ranking { Ranking }
+import ./ranking { list_passes }
 import ./releases { lifts_no_others }
 import ./scores { Fact, Player, Removal, Score, TopSize }
 import ./traffic { Traffic }
@@ -221,7 +221,7 @@ pub fn Simulation.run_round(edit self) {
   }
 
   // A list can be long, so a region doesn't go through its own again for each of its peers.
-  claim Ranking.top.calls.size <= @cluster.passes_per_round()
+  claim list_passes() <= @cluster.passes_per_round()
 
   // Relayed news may go round a cut link, but no message of any kind crosses one.
   claim before Cluster.deliver(cluster, at) { can_deliver(cluster, at, old @outages) }
@@ -265,7 +265,7 @@ pub fn Simulation.settle(edit self) {
 }
 
 fn Simulation.send_all_offers(edit self) {
-  claim Ranking.top.calls.size <= @cluster.regions.size
+  claim list_passes() <= @cluster.regions.size
   claim only_adds_messages(old @cluster, @cluster) and @traffic.lost == old @traffic.lost
   claim if (old @cluster).owes_no_offer_on_any_link() { @is_silent_since(old self) }
   claim every from in 0..@cluster.regions.size {
@@ -281,7 +281,7 @@ fn Simulation.send_all_offers(edit self) {
 
 fn Simulation.send_offers(edit self, from: Size) {
   proved require not @outages.is_stopped(from)
-  claim Ranking.top.calls.size <= 1
+  claim list_passes() <= 1
   claim only_adds_messages(old @cluster, @cluster) and @traffic.lost == old @traffic.lost
   claim if (old @cluster).owes_no_offer_on_any_link() { @is_silent_since(old self) }
   claim has_offered_to_all(@cluster, from)
@@ -292,7 +292,7 @@ fn Simulation.send_offers(edit self, from: Size) {
 
 fn Simulation.send_all_bulletins(edit self) {
   proved require @cluster.relays
-  claim Ranking.top.calls.size <= @cluster.regions.size
+  claim list_passes() <= @cluster.regions.size
   claim only_adds_messages(old @cluster, @cluster) and @traffic.lost == old @traffic.lost
   claim if (old @cluster).owes_no_message_on_any_link() { @is_silent_since(old self) }
 
@@ -306,7 +306,7 @@ fn Simulation.send_all_bulletins(edit self) {
 
 fn Simulation.send_bulletins(edit self, from: Size) {
   proved require @cluster.relays and not @outages.is_stopped(from)
-  claim Ranking.top.calls.size <= 1
+  claim list_passes() <= 1
   claim only_adds_messages(old @cluster, @cluster) and @traffic.lost == old @traffic.lost
   claim if (old @cluster).owes_no_message_on_any_link() { @is_silent_since(old self) }
 
@@ -385,7 +385,7 @@ fn Simulation.happens(edit self, chance: Percent) -> Bool { @rng.below(100) < ch
 pub fn Simulation.has_message_for_working_link(self) -> Bool {
   claim result == not @cluster.owes_no_message_on_working_links(@outages)
   claim if @is_all_up() { result == not @cluster.owes_no_message_on_any_link() }
-  claim Ranking.top.calls.size <= @cluster.passes_per_round()
+  claim list_passes() <= @cluster.passes_per_round()
 
   @has_offer_for_working_link() or (@cluster.relays and @has_bulletin_for_working_link())
 }

@@ -6,7 +6,7 @@ part of cluster
 
 pub fn Cluster.has_offer_for_any_link(self) -> Bool {
   claim result == not @owes_no_offer_on_any_link()
-  claim Ranking.top.calls.size <= @regions.size
+  claim list_passes() <= @regions.size
 
   @regions.any(region => region.offers().any(offer => offer is not none))
 }
