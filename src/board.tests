@@ -1,5 +1,5 @@
 import ./reference
-import ./samples { ann, bob, cy, recorded, score_of }
+import ./samples { Few, RandomFact, ann, bob, cy, fact_of, recorded, score_of }
 
 fn board_of(facts: [Fact]) -> Board {
   var board = Board.new()
@@ -33,20 +33,10 @@ test "a score is listed only if it's its player's best, and there's a place for 
   expect not board.lists(score_of(bob, 99), size)
 }
 
-// There are few values, so that ties, repeats and removals that hit are all common.
-type Few = Int where 0 <= it <= 2
-type Step = score(Few, Few) | disqualify(Few, Few) | remove_player(Few)
-
-test "a board agrees with the reference after every fact" (steps: List<Step>, size: Few) {
+test "a board agrees with the reference after every fact" (drawn: List<RandomFact>, size: Few) {
   var board = Board.new(), facts = List<Fact>()
-  for step in steps {
-    fact: Fact = match step {
-      :score(player, points) => :score(score_of(Player(player), points, time: player))
-      :disqualify(player, points) =>
-        :removal(:disqualify(score_of(Player(player), points, time: player)))
-      :remove_player(player) => :removal(:remove_player(Player(player)))
-    }
-
+  for next in drawn {
+    fact = fact_of(next, has_times: true)
     board.learn(fact)
     facts.push(fact)
     expected = reference.top_list(facts, size + 1)

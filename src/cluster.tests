@@ -1,5 +1,5 @@
 import ./reference
-import ./samples { ann, bob, cy }
+import ./samples { Few, ann, bob, cy }
 
 // Runs one exchange on a perfect network, and empties it.
 fn Cluster.exchange(edit self) {
@@ -56,8 +56,6 @@ test "an old message doesn't bring a disqualified score back after a restart" {
   _ = cluster.deliver(0)
   expect cluster.regions[1].top().is_empty()
 }
-
-type Few = Int where 0 <= it <= 2
 
 type Step =
   | record(region: Few, player: Few, points: Few)

@@ -1,12 +1,12 @@
 // Random runs of five regions that relay.
 import ./reference
+import ./samples { Few }
 import ./scores { Fact, Player }
 import ./simulation { Faults, Simulation }
 
 const region_count = 5
 
 type Place = Int where 0 <= it < region_count
-type Few = Int where 0 <= it <= 2
 
 type Play =
   | record(Place, player: Place, points: Few)

@@ -1,4 +1,5 @@
 import ./lines { ScriptError }
+import ./samples { Few }
 
 // The lists that two regions end with, after these instructions.
 fn final_lists(instructions: [Str]) -> List<Text> {
@@ -82,7 +83,6 @@ test "a wrong instruction is reported with its line" {
 // There are few values, so that ties, repeats and removals that hit are all common.
 type Place = a | b | c
 type Name = ann | bob | cy | dee
-type Few = Int where 0 <= it <= 2
 
 type Step =
   | score(Place, Name, Few)

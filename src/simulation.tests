@@ -1,4 +1,4 @@
-import ./samples { ann, bob, cy }
+import ./samples { Few, ann, bob, cy }
 
 fn Simulation.tops(self) -> List<List<Score>> { @cluster.regions.map(region => region.top()) }
 
@@ -100,8 +100,6 @@ test "each fault happens about as often as it's asked to, whatever the others ar
   while not simulation.cluster.in_flight.is_empty() { simulation.carry_messages() }
   expect is_near(faults.loss, simulation.traffic.lost, simulation.traffic.messages)
 }
-
-type Few = Int where 0 <= it <= 2
 
 type Step =
   | record(region: Few, player: Few, points: Few)

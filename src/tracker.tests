@@ -1,5 +1,5 @@
 import ./reference
-import ./samples { ann, bob, recorded, score_of }
+import ./samples { Few, RandomFact, ann, bob, fact_of, recorded, score_of }
 
 test "a player's scores come out of reserve one by one, as those above are disqualified" {
   var tracker = Tracker.new(), history = recorded([20, 30, 10].map(points => score_of(ann, points)))
@@ -12,20 +12,17 @@ test "a player's scores come out of reserve one by one, as those above are disqu
   expect tracker.top_list(history, 2) == [score_of(bob, 1)]
 }
 
-// There are few values, so that ties, repeats and removals that hit are all common.
-type Few = Int where 0 <= it <= 2
-type Step = score(Few, Few) | disqualify(Few, Few) | remove_player(Few) | look(size: Few)
+// The tracker is asked after one fact in three, and once more at the end.
+data Step { fact: RandomFact, chance: Few, size: Few }
 
 test "a tracker agrees with the reference, whenever it's asked" (steps: List<Step>) {
   var tracker = Tracker.new(), history = List<Fact>()
-  for step in steps + [:look(2)] {
-    match step {
-      :score(player, points) => history.push(:score(score_of(Player(player), points)))
-      :disqualify(player, points) =>
-        history.push(:removal(:disqualify(score_of(Player(player), points))))
-      :remove_player(player) => history.push(:removal(:remove_player(Player(player))))
-      :look(size) =>
-        expect tracker.top_list(history, size + 1) == reference.top_list(history, size + 1)
+  for step in steps {
+    history.push(fact_of(step.fact))
+    if step.chance == 0 {
+      expect tracker.top_list(history, step.size + 1) == reference.top_list(history, step.size + 1)
     }
   }
+
+  expect tracker.top_list(history, 3) == reference.top_list(history, 3)
 }

@@ -1,4 +1,4 @@
-import ./samples { ann, bob, cy, score_of }
+import ./samples { Few, ann, bob, cy, score_of }
 import ./scores { Player }
 import ./simulation { Simulation }
 
@@ -32,7 +32,6 @@ test "a lost message and its resend both count" {
   expect traffic.sent.bytes > 2 * one_offer > 0
 }
 
-type Few = Int where 0 <= it <= 2
 type Step = record(region: Few, player: Few, points: u8) | disqualify_leader(region: Few) | round
 
 test "on a perfect network, nothing is sent to a peer twice" (steps: List<Step>, size: Few) {
