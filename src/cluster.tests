@@ -1,5 +1,6 @@
 import ./reference
 import ./samples { Few, ann, bob, cy }
+import ./steps { picked_score }
 
 // Runs one exchange on a perfect network, and empties it.
 fn Cluster.exchange(edit self) {
@@ -57,6 +58,7 @@ test "an old message doesn't bring a disqualified score back after a restart" {
   expect cluster.regions[1].top().is_empty()
 }
 
+// Unlike the steps of a simulation, these send, deliver and drop one message at a time.
 type Step =
   | record(region: Few, player: Few, points: Few)
   | disqualify(region: Few, pick: u8)
@@ -70,8 +72,7 @@ type Step =
 fn Cluster.take_step(edit self, step: Step) {
   match step {
     :record(region, player, points) => _ = @record(region, Player(player), points, time: 0)
-    :disqualify(region, pick) => if @history.get(pick % max(@history.size, 1))
-        is some(:score(hit)) {
+    :disqualify(region, pick) => if picked_score(@history, pick) is some(hit) {
       @remove(region, :disqualify(hit))
     }
     :remove_player(region, player) => @remove(region, :remove_player(Player(player)))

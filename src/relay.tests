@@ -1,3 +1,4 @@
+// Tests of relay.stet's archive and ledger. random_chains.tests has whole runs with relaying.
 import ./scores { Player }
 
 const bans = Topic.removals(0)

@@ -1,4 +1,5 @@
 import ./samples { Few, ann, bob, cy }
+import ./steps { Exchange, Step, take_step }
 
 fn Simulation.tops(self) -> List<List<Score>> { @cluster.regions.map(region => region.top()) }
 
@@ -101,50 +102,27 @@ test "each fault happens about as often as it's asked to, whatever the others ar
   expect is_near(faults.loss, simulation.traffic.lost, simulation.traffic.messages)
 }
 
-type Step =
-  | record(region: Few, player: Few, points: Few)
-  | disqualify(region: Few, pick: u8)
-  | remove_player(region: Few, player: Few)
-  | stop(Few)
-  | restart(Few)
-  | cut(Few, Few)
-  | mend(Few, Few)
-  | round(Faults)
+// In these random runs, each round has faults of its own.
+data Round { faults: Faults = Faults {} }
 
-fn Simulation.take_step(edit self, step: Step) {
-  match step {
-    :record(region, player, points) => if @is_running(region) {
-      _ = @record(region, Player(player), points, time: 0)
-    }
-    :disqualify(region, pick) => if @is_running(region)
-        and @cluster.history.get(pick % max(@cluster.history.size, 1)) is some(:score(hit)) {
-      @remove(region, :disqualify(hit))
-    }
-    :remove_player(region, player) => if @is_running(region) {
-      @remove(region, :remove_player(Player(player)))
-    }
-    :stop(region) => @stop(region)
-    :restart(region) => @restart(region)
-    :cut(a, b) => @cut(a, b)
-    :mend(a, b) => @mend(a, b)
-    :round(faults) => {
-      @faults = faults
-      @run_round()
-    }
+Round is Exchange {
+  fn run(self, edit simulation: Simulation) {
+    simulation.faults = @faults
+    simulation.run_round()
   }
 }
 
 test "without faults, two rounds do all that can be done, whatever is down" (
-  steps: List<Step>,
+  steps: List<Step<Round>>,
   size: Few,
   seed: Int,
 ) {
   var simulation = Simulation(3, top_size: size + 1, seed: seed)
   for step in steps {
-    simulation.take_step(step)
+    take_step(edit simulation, step)
     var calm = copy simulation
-    calm.take_step(:round(Faults {}))
-    calm.take_step(:round(Faults {}))
+    Round {}.run(edit calm)
+    Round {}.run(edit calm)
     expect not calm.has_message_for_working_link() and calm.cluster.in_flight.is_empty()
   }
 }
@@ -176,10 +154,10 @@ fn Simulation.held_back_scores(self) -> List<Score> {
 }
 
 // Region 0 starts with a held-back score, and every region ends up restarted.
-fn after_steps(steps: [Step], size: Few, seed: Int) -> Simulation {
+fn after_steps(steps: [Step<Round>], size: Few, seed: Int) -> Simulation {
   var simulation = Simulation(3, top_size: size + 1, seed: seed, relays: each(false, true))
   for points in 0..2 { _ = simulation.record(0, ann, points, time: 0) }
-  for step in steps { simulation.take_step(step) }
+  for step in steps { take_step(edit simulation, step) }
   simulation.restart_all()
   simulation.faults = Faults { loss: 30, delay: 30, repeat: 30 }
   simulation
@@ -190,27 +168,28 @@ fn Simulation.restart_all(edit self) {
 }
 
 test "disqualifying every held-back score adds nothing to the traffic" (
-  steps: List<Step>,
+  steps: List<Step<Round>>,
   size: Few,
   seed: Int,
 ) {
   var plain = after_steps(steps, size, seed)
   plain.settle()
-  var voided = copy plain
-  for score in plain.held_back_scores() { voided.remove(score.region, :disqualify(score)) }
-  expect not voided.has_message_for_working_link()
+  var disqualified = copy plain
+  for score in plain.held_back_scores() { disqualified.remove(score.region, :disqualify(score)) }
+  expect not disqualified.has_message_for_working_link()
 
   plain.restart_all()
   plain.settle()
-  voided.restart_all()
-  voided.settle()
-  expect voided.traffic.sent == plain.traffic.sent
-  expect (voided.traffic.messages, voided.rounds) == (plain.traffic.messages, plain.rounds)
+  disqualified.restart_all()
+  disqualified.settle()
+  expect disqualified.traffic.sent == plain.traffic.sent
+  expect (disqualified.traffic.messages, disqualified.rounds)
+    == (plain.traffic.messages, plain.rounds)
 }
 
 // From the lowest up, so that each score is as far off its list as it can be.
 test "once each region has disqualified all its own scores, no region shows any" (
-  steps: List<Step>,
+  steps: List<Step<Round>>,
   size: Few,
   seed: Int,
 ) {
@@ -227,13 +206,13 @@ test "once each region has disqualified all its own scores, no region shows any"
 }
 
 // These make it common for a score to leave a list and come back between two rounds.
-type Turn = step(Step) | game(player: Few, points: u8) | strike_listed(place: Few)
+type Turn = step(Step<Round>) | game(player: Few, points: u8) | disqualify_listed(place: Few)
 
 fn Simulation.take_turn(edit self, turn: Turn) {
   match turn {
-    :step(step) => @take_step(step)
+    :step(step) => take_step(edit self, step)
     :game(player, points) => if @is_running(0) { _ = @record(0, Player(player), points, time: 0) }
-    :strike_listed(place) => if @is_running(0) and @tops()[0].get(place) is some(score) {
+    :disqualify_listed(place) => if @is_running(0) and @tops()[0].get(place) is some(score) {
       @remove(0, :disqualify(score))
     }
   }
@@ -246,7 +225,7 @@ test "a shared score counts as released exactly if it was ever seen to be held b
 ) {
   var simulation = Simulation(3, top_size: size + 1, seed: seed, relays: each(false, true))
   var held_back = Set<Score>()
-  for turn in turns + [:step(:round(Faults {}))] {
+  for turn in turns + [:step(:play(:exchange(Round {})))] {
     simulation.take_turn(turn)
     for region in simulation.cluster.regions {
       unsent = region.disk.scores.filter(score => not simulation.traffic.shared.has(score))

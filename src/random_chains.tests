@@ -1,46 +1,33 @@
-// Random runs of five regions that relay.
+// Random runs of five relaying regions, which start out linked in a chain.
 import ./reference
 import ./samples { Few }
 import ./scores { Fact, Player }
 import ./simulation { Faults, Simulation }
+import ./steps { Exchange, Outage, Play, Step, take_outage, take_play, take_step }
 
 const region_count = 5
 
-type Place = Int where 0 <= it < region_count
+// The faults stay as they were set for the whole run.
+type Rounds = one | until_settled
 
-type Play =
-  | record(Place, player: Place, points: Few)
-  | disqualify(Place, pick: u8)
-  | remove_player(Place, player: Few)
-  | round
-  | settle
-
-type Step = play(Play) | stop(Place) | restart(Place) | cut(Place, Place) | mend(Place, Place)
-
-fn Simulation.play(edit self, play: Play) {
-  match play {
-    :record(region, player, points) => if @is_running(region) {
-      _ = @record(region, Player(player), points, time: 0)
+Rounds is Exchange {
+  fn run(self, edit simulation: Simulation) {
+    match self {
+      :one => simulation.run_round()
+      :until_settled => simulation.settle()
     }
-    :disqualify(region, pick) => if @is_running(region)
-        and @cluster.history.get(pick % max(@cluster.history.size, 1)) is some(:score(hit)) {
-      @remove(region, :disqualify(hit))
-    }
-    :remove_player(region, player) => if @is_running(region) {
-      @remove(region, :remove_player(Player(player)))
-    }
-    :round => @run_round()
-    :settle => @settle()
   }
 }
 
-fn Simulation.take_step(edit self, step: Step) {
+// Three steps in four are outages, so that the groups keep changing.
+type ChainStep = any_step(Step<Rounds>) | outage(Outage)
+
+const settle: Play<Rounds> = :exchange(:until_settled)
+
+fn Simulation.take_chain_step(edit self, step: ChainStep) {
   match step {
-    :play(play) => @play(play)
-    :stop(region) => @stop(region)
-    :restart(region) => @restart(region)
-    :cut(a, b) => @cut(a, b)
-    :mend(a, b) => @mend(a, b)
+    :any_step(any_step) => take_step(edit self, any_step)
+    :outage(outage) => take_outage(edit self, outage)
   }
 }
 
@@ -67,14 +54,14 @@ fn Simulation.held_by(self, group: [Size]) -> List<Fact> {
 }
 
 test "whenever exchanges have settled, each group shows the list for all that its members hold" (
-  steps: List<Step>,
+  steps: List<ChainStep>,
   size: Few,
   faults: (Few, Few, Few),
   seed: Int,
 ) {
   var simulation = new_chain(size, faults, seed)
-  for step in steps + [:play(:settle)] {
-    simulation.take_step(step)
+  for step in steps + [:any_step(:play(settle))] {
+    simulation.take_chain_step(step)
     if simulation.has_message_for_working_link() { continue }
 
     for group in simulation.outages.groups(region_count) {
@@ -91,13 +78,13 @@ test "whenever exchanges have settled, each group shows the list for all that it
 }
 
 test "once exchanges have settled and the last message is gone, no message arrives" (
-  steps: List<Step>,
+  steps: List<ChainStep>,
   size: Few,
   faults: (Few, Few, Few),
   seed: Int,
 ) {
   var simulation = new_chain(size, faults, seed)
-  for step in steps { simulation.take_step(step) }
+  for step in steps { simulation.take_chain_step(step) }
   simulation.faults = Faults {}
   simulation.run_round()
   simulation.settle()
@@ -109,14 +96,14 @@ test "once exchanges have settled and the last message is gone, no message arriv
 }
 
 test "with nothing going wrong, relaying sends no more scores or removals" (
-  plays: List<Play>,
+  plays: List<Play<Rounds>>,
   size: Few,
 ) {
   var direct = Simulation(region_count, top_size: size + 1, seed: 1)
   var relayed = Simulation(region_count, top_size: size + 1, seed: 1, relays: true)
-  for play in plays + [:settle] {
-    direct.play(play)
-    relayed.play(play)
+  for play in plays + [settle] {
+    take_play(edit direct, play)
+    take_play(edit relayed, play)
     expect relayed.traffic.sent.scores == direct.traffic.sent.scores
     expect relayed.traffic.sent.removals == direct.traffic.sent.removals
   }
@@ -125,13 +112,13 @@ test "with nothing going wrong, relaying sends no more scores or removals" (
 // A removal takes two rounds over each link, and so does the score that it releases. One more round
 // answers the last questions.
 test "without faults, relaying ends in four rounds a link, or in three if nothing is down" (
-  steps: List<Step>,
+  steps: List<ChainStep>,
   size: Few,
   faults: (Few, Few, Few),
   seed: Int,
 ) {
   var simulation = new_chain(size, faults, seed)
-  for step in steps { simulation.take_step(step) }
+  for step in steps { simulation.take_chain_step(step) }
   simulation.faults = Faults {}
   var mended = copy simulation
   for _ in 0..4 * (region_count - 1) + 1 { simulation.run_round() }
