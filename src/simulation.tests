@@ -15,6 +15,23 @@ test "a held-back score gets through whatever the network does" (faults: Faults,
   expect simulation.tops() == [[hidden], [hidden], [hidden]]
 }
 
+test "news is relayed down a chain whatever the network does, after its source has stopped" (
+  faults: Faults,
+  seed: Int,
+) {
+  var simulation = Simulation(4, top_size: 1, seed: seed, relays: true)
+  for (a, b) in [(0, 2), (0, 3), (1, 3)] { simulation.cut(a, b) }
+  _ = simulation.record(3, ann, 99, time: 0)
+  fair = simulation.record(0, bob, 10, time: 1)
+  simulation.remove(0, :remove_player(ann))
+  simulation.run_round()
+  simulation.stop(0)
+  simulation.restart(1)
+  simulation.faults = faults
+  simulation.settle()
+  expect simulation.tops().all(top => top == [fair])
+}
+
 test "a stopped region sends and hears nothing, and catches up when it restarts" {
   var simulation = Simulation(2, top_size: 2, seed: 1)
   first = simulation.record(0, ann, 20, time: 0)
@@ -125,23 +142,6 @@ test "without faults, two rounds do all that can be done, whatever is down" (
     Round {}.run(edit calm)
     expect not calm.has_message_for_working_link() and calm.cluster.in_flight.is_empty()
   }
-}
-
-test "news is relayed down a chain whatever the network does, after its source has stopped" (
-  faults: Faults,
-  seed: Int,
-) {
-  var simulation = Simulation(4, top_size: 1, seed: seed, relays: true)
-  for (a, b) in [(0, 2), (0, 3), (1, 3)] { simulation.cut(a, b) }
-  _ = simulation.record(3, ann, 99, time: 0)
-  fair = simulation.record(0, bob, 10, time: 1)
-  simulation.remove(0, :remove_player(ann))
-  simulation.run_round()
-  simulation.stop(0)
-  simulation.restart(1)
-  simulation.faults = faults
-  simulation.settle()
-  expect simulation.tops().all(top => top == [fair])
 }
 
 // What's held back is judged here from the traffic, and not from what the regions remember.

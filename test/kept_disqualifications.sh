@@ -1,10 +1,10 @@
 #!/bin/sh
-# Regions void many of their own ordinary games. That costs no traffic, and takes little time even
-# if the list is long.
+# Regions disqualify many of their own held-back scores. That costs no traffic, and takes little
+# time even if the list is long.
 set -eu
 
-# Takes the number of places, how many games there are for each voided one, or 0 for none, and then
-# any options. The first games fill the list, so every later score is held back.
+# Takes the number of places, how many games there are for each disqualified one, or 0 for none, and
+# then any options. The first games fill the list, so every later score is held back.
 traffic_sent() {
   awk -v top="$1" -v every="$2" 'BEGIN {
     print "regions 0 1 2 3 4 5 6 7"
@@ -29,8 +29,8 @@ expect_no_cost() {
   top=$1 every=$2
   shift 2
   plain=$(traffic_sent "$top" 0 "$@")
-  voided=$(traffic_sent "$top" "$every" "$@")
-  [ "$voided" = "$plain" ] || { echo "expected '$plain', but got '$voided'"; exit 1; }
+  disqualified=$(traffic_sent "$top" "$every" "$@")
+  [ "$disqualified" = "$plain" ] || { echo "expected '$plain', but got '$disqualified'"; exit 1; }
 }
 
 expect_no_cost 100 50

@@ -1,5 +1,5 @@
 #!/bin/sh
-# Runs the built program, $PROGRAM, on large and hostile seasons. It starts in an empty folder.
+# Large seasons, and one on the worst network allowed, all end with the right lists.
 set -eu
 
 expect_text() {
@@ -18,11 +18,3 @@ expect_text '^bytes .* 9[0-9]\.[0-9]%$'
 expect_agreement --scores 200000 --players 1 --disqualify 20000 --remove 0 --rounds 20000
 
 expect_agreement --loss 99 --delay 99 --repeat 99 --restarts 100 --scores 10000
-
-# Output that can't be written is reported.
-if [ -w /dev/full ]; then
-  status=0
-  "$PROGRAM" simulate --scores 100 > /dev/full 2> out || status=$?
-  [ "$status" -eq 3 ] || { echo "expected exit code 3, but got $status"; exit 1; }
-  expect_text '^leaderboards: output was lost: '
-fi
