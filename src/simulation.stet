@@ -335,6 +335,8 @@ fn Simulation.carry_messages(edit self) {
     spec waiting = @cluster
     stays = @happens(@faults.delay) or @transmit(at)
     proof nears_the_end(waiting.in_flight, @cluster.in_flight, at)
+
+    // A delivery only moves an offer on, to its receipt or to being confirmed.
     prove if @traffic.lost == old @traffic.lost { loses_no_offer(old @cluster, @cluster) } by {
       delivering_loses_nothing(old @cluster, waiting, @cluster, at)
     }
@@ -344,6 +346,8 @@ fn Simulation.carry_messages(edit self) {
       at += 1
     } else {
       @drop(at)
+
+      // If that lost nothing, the message had arrived, and so its offer had moved on.
       prove if @traffic.lost == old @traffic.lost { loses_no_offer(old @cluster, @cluster) } by {
         dropping_loses_nothing(old @cluster, carried, @cluster)
       }

@@ -31,7 +31,6 @@ proof fn offers_truthfully(earlier: Cluster, now: [Region], from: Size, offers: 
     }
   }
 
-  stays_truthful(earlier.regions, now)
   earlier.confirms_only_disclosed(from)
   now[from].is_right()
   prove every score in now[from].top_list() {
@@ -42,17 +41,6 @@ proof fn offers_truthfully(earlier: Cluster, now: [Region], from: Size, offers: 
 
   prove every to in 0..now.size {
     has_removals(now[to], now[from], now[from].confirmed[to].removal_count)
-  }
-}
-
-proof fn stays_truthful(earlier: [Region], now: [Region]) {
-  require now.size == earlier.size
-  require every id, region in now {
-    region.follows(earlier[id]) and region.has_only_sent_since(earlier[id])
-  }
-
-  claim every message: Message {
-    if is_truthful(message, earlier) { is_truthful(message, now) }
   }
 }
 
